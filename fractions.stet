@@ -1,0 +1,1 @@
+// Directs a fraction collector.
