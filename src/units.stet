@@ -6,3 +6,12 @@ export const max_volume = 1_000_000_000_000
 // Microliters. A point in a run is named by the volume that had been pumped by then.
 pub type Volume = Int where 0 <= it <= max_volume
 pub type PositiveVolume = Int where 1 <= it <= max_volume
+
+// The detector's signal, in whatever unit the caller likes, such as micro-absorbance units.
+pub type Signal = i32
+
+// A difference between two signals.
+pub type Height = Int where 1 <= it <= 1 << 32
+
+// The signal of the liquid that was in the detector when `volume` had been pumped.
+pub data Reading { volume: Volume, signal: Signal }
