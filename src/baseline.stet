@@ -1,0 +1,43 @@
+// Follows the signal that the solvent alone gives, as it drifts.
+
+import ./units { Reading, Signal, Volume }
+
+// A change of signal for each milliliter that's pumped.
+pub type Drift = Int where 0 <= it <= 1 << 32
+
+// A level is kept in thousandths of a signal unit. So a drift for each milliliter is also the
+// level's change for each microliter, and nothing is rounded away between close readings.
+const parts_per_unit = 1000
+
+type Level = Int where -(1 << 31) * parts_per_unit <= it <= ((1 << 31) - 1) * parts_per_unit
+
+pub type Baseline { level: Level }
+
+pub fn Baseline.at(signal: Signal) -> Baseline { Baseline { level: Int(signal) * parts_per_unit } }
+
+pub fn Baseline.signal(self) -> Signal { i32(@level.floor_div(parts_per_unit)) }
+
+// Returns how far a signal is above the baseline, which is negative if it's below.
+pub fn Baseline.height_of(self, signal: Signal) -> Int { Int(signal) - @signal() }
+
+// Moves toward a signal that was read `distance` after the one before, but no faster than the
+// solvent can drift. Whatever is faster is left standing out from the baseline.
+pub fn Baseline.follow(edit self, signal: Signal, distance: Volume, max_drift: Drift) {
+  // A peak is never mistaken for drift by more than the drift that's allowed.
+  claim (@level - old @level).abs() <= max_drift * distance
+
+  target = Int(signal) * parts_per_unit
+  reach = i128(max_drift) * distance
+  @level = Int(i128(target).clamp(@level - reach, @level + reach))
+}
+
+// Moves straight down to a signal, if that's below the baseline.
+pub fn Baseline.drop_to(edit self, signal: Signal) {
+  @level = min(@level, Int(signal) * parts_per_unit)
+}
+
+// Returns whether `noise` and drift are enough to explain the change between two readings.
+pub fn is_level(first: Reading, last: Reading, noise: Int, max_drift: Drift) -> Bool {
+  change = (Int(last.signal) - first.signal).abs()
+  (i128(change) - noise) * parts_per_unit <= i128(max_drift) * (last.volume - first.volume)
+}

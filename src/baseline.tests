@@ -1,0 +1,34 @@
+test "drift is followed exactly, up or down, even when each step is under one unit" {
+  direction = each(1, -1)
+  var baseline = Baseline.at(0)
+  for step in 1..=1000 { baseline.follow(i32(direction * step / 10), 10, 100) }
+  expect baseline.signal() == direction * 100
+}
+
+test "a jump is only followed at the speed of drift" {
+  var baseline = Baseline.at(100)
+  for _ in 0..200 { baseline.follow(5000, 10, 3) }
+  expect baseline.signal() == 106 and baseline.height_of(5000) == 4894
+  baseline.follow(-5000, 1000, 3)
+  expect baseline.signal() == 103
+}
+
+test "the baseline drops to a lower signal, and not to a higher one" {
+  var baseline = Baseline.at(100)
+  baseline.drop_to(101)
+  expect baseline.signal() == 100
+  baseline.drop_to(-40)
+  expect baseline.signal() == -40
+}
+
+test "the widest swing over the longest distance doesn't overflow" {
+  var baseline = Baseline.at(-2_147_483_648)
+  baseline.follow(2_147_483_647, 1_000_000_000_000, 1 << 32)
+  expect baseline.signal() == 2_147_483_647
+}
+
+test "a change is level if noise and drift explain it" {
+  (first, sign) = (Reading { volume: 1000, signal: 0 }, each(1, -1))
+  expect is_level(first, Reading { volume: 3000, signal: i32(sign * 25) }, 5, 10)
+  expect not is_level(first, Reading { volume: 3000, signal: i32(sign * 26) }, 5, 10)
+}
