@@ -1,0 +1,61 @@
+const detection = Detection { threshold: 10, max_drift: 0, settle_volume: 20 }
+
+// Reads signals that are 10 µL apart, starting at 0.
+fn finder_after(signals: [Int], settings: Detection = detection) -> PeakFinder {
+  var finder = PeakFinder.new(settings, Reading { volume: 0, signal: i32(signals[0]) })
+  for index in 1..signals.size {
+    finder.push(Reading { volume: 10 * index, signal: i32(signals[index]) })
+  }
+
+  finder
+}
+
+fn spans(signals: [Int], settings: Detection = detection) -> List<(Volume, Volume?)> {
+  finder_after(signals, settings).peaks.map(peak => (peak.start, peak.end))
+}
+
+test "a peak runs from the last reading under the threshold to where the signal leveled off" {
+  expect finder_after([0, 0, 10, 50, 90, 40, 0, 0, 0]).peaks
+    == [Peak { start: 20, end: 60, top: Reading { volume: 40, signal: 90 } }]
+}
+
+test "a peak is open until the signal has settled" {
+  expect spans([0, 11, 0, 0]) == [(0, none)]
+  expect spans([0, 11, 0, 0, 0]) == [(0, 20)]
+}
+
+test "noise up to the threshold isn't a peak" { expect spans([0, 10, -10, 10, 0, 9]).is_empty() }
+
+test "the flat top of a saturated detector doesn't end a peak" {
+  signals = [0] + List.filled(200, 5000) + [0, 0, 0]
+  expect spans(signals, Detection { ..detection, max_drift: 100 }) == [(0, 2010)]
+}
+
+test "drift alone isn't a peak, and a peak is found on top of it" {
+  (slope, drifting) = (each(1, -1), Detection { ..detection, max_drift: 100 })
+  var signals = List.filled_by(500, index => slope * index)
+  expect spans(signals, drifting).is_empty()
+
+  for index in 300..340 { signals[index] += 100 }
+  expect spans(signals, drifting) == [(2990, 3400)]
+  expect finder_after(signals, drifting).baseline.signal() == slope * 499
+}
+
+// A rising baseline under a falling tail would give the same signal as this.
+test "a low plateau ends once drift in either direction could explain it" {
+  signals = List.filled_by(100, index => if 10 <= index < 50 { 60 - index } else { -index })
+  expect spans(signals, Detection { ..detection, max_drift: 100 }) == [(90, 360)]
+}
+
+test "a baseline that steps up is collected until drift could explain it" {
+  finder = finder_after([0] + List.filled(200, 100), Detection { ..detection, max_drift: 100 })
+  expect finder.peaks.map(peak => peak.end) == [930] and finder.baseline.signal() == 100
+}
+
+test "a baseline that steps down doesn't hide the next peak" {
+  expect spans([0, -500, -500, -500, -450, -500, -500, -500]) == [(30, 50)]
+}
+
+test "the recovery from a brief dip isn't a peak" {
+  expect spans([0, 0, -200, -500, -200, 0, 0, 0]).is_empty()
+}
