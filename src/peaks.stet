@@ -9,6 +9,9 @@ pub data Detection {
   // A peak starts when the signal is more than this above the baseline. Make it at least twice the
   // noise, measured from lowest to highest.
   threshold: Height,
+  // Two peaks are split where the signal falls by this much and then rises by this much. Make it
+  // more than the noise.
+  valley_depth: Height,
   // The most that the baseline can move in a milliliter.
   max_drift: Drift,
   // A peak ends once the signal has been level near the baseline for this many microliters.
@@ -16,7 +19,13 @@ pub data Detection {
 }
 
 // The liquid that passed the detector from `start` up to `end`, which is none until it has ended.
-pub data Peak { start: Volume, end: Volume?, top: Reading }
+pub data Peak {
+  start: Volume,
+  end: Volume?,
+  top: Reading,
+  // It was split from the peak before at a valley, so the two compounds are mixed near its start.
+  overlaps_previous: Bool = false,
+}
 
 // Returns whether all of the peak passed the detector before the microliter `at`.
 pub fn Peak.is_before(self, at: Int) -> Bool { @end is some(end) and end <= at }
@@ -27,6 +36,9 @@ pub spec fn are_in_order(peaks: [Peak]) -> Bool {
   }
 }
 
+// The lowest signal since a peak's top, and the first and last readings that had it.
+type Valley { signal: Signal, from: Volume, to: Volume }
+
 pub type PeakFinder {
   detection: Detection,
   pub readonly baseline: Baseline,
@@ -34,12 +46,19 @@ pub type PeakFinder {
   // The first reading of the stretch that has been level so far.
   level_from: Reading,
   pub readonly peaks: List<Peak> = [],
+  // This is set once the open peak has fallen far enough for a valley.
+  valley: Valley? = none,
 }
   claim are_in_order(@peaks)
   claim @level_from.volume <= @latest
   claim every peak in @peaks { peak.start < peak.top.volume <= @latest }
   claim every peak in @peaks {
     if peak.end is some(end) { peak.top.volume <= end <= @latest }
+  }
+  claim if @valley is some(valley) {
+    @peaks.last() is some(peak)
+      and peak.end is none
+      and peak.top.volume < valley.from <= valley.to <= @latest
   }
 
 // The first reading is taken to be of solvent alone.
@@ -74,6 +93,9 @@ pub fn PeakFinder.push(edit self, reading: Reading) {
     }
   } else if settled_from is some(volume) and height <= @detection.noise() {
     @end_peak(volume)
+  } else if @valley_before(reading) is some(volume) {
+    @end_peak(volume)
+    @peaks.push(Peak { start: volume, end: none, top: reading, overlaps_previous: true })
   } else {
     @follow_peak(reading)
   }
@@ -94,16 +116,33 @@ fn PeakFinder.track_level(edit self, reading: Reading) -> Volume? {
   if is_still_level { first.volume } else { none }
 }
 
-fn PeakFinder.follow_peak(edit self, reading: Reading) {
-  proved require @is_in_peak() and reading.volume == @latest
+// Returns the middle of the valley's floor, if this reading shows that another peak follows it.
+fn PeakFinder.valley_before(self, reading: Reading) -> Volume? {
+  valley = try @valley
+  has_risen = Int(reading.signal) - valley.signal >= @detection.valley_depth
+  stands_out = @baseline.height_of(reading.signal) > @detection.threshold
+  if has_risen and stands_out { (valley.from + valley.to) / 2 } else { none }
+}
 
-  edit peak = @peaks[@peaks.size - 1]
-  if reading.signal > peak.top.signal { peak.top = reading }
+fn PeakFinder.follow_peak(edit self, reading: Reading) {
+  proved require @is_in_peak() and @peaks[@peaks.size - 1].top.volume < reading.volume == @latest
+
+  last = @peaks.size - 1
+  fall = Int(@peaks[last].top.signal) - reading.signal
+  if fall < 0 {
+    @peaks[last].top = reading
+    @valley = none
+  } else if @valley is some(valley) and reading.signal >= valley.signal {
+    if reading.signal == valley.signal { @valley = Valley { ..valley, to: reading.volume } }
+  } else if fall >= @detection.valley_depth {
+    @valley = Valley { signal: reading.signal, from: reading.volume, to: reading.volume }
+  }
 }
 
 fn PeakFinder.end_peak(edit self, at: Volume) {
   proved require @is_in_peak() and at <= @latest
 
+  @valley = none
   edit peak = @peaks[@peaks.size - 1]
   peak.end = max(at, peak.top.volume)
 }

@@ -1,4 +1,4 @@
-const detection = Detection { threshold: 10, max_drift: 0, settle_volume: 20 }
+const detection = Detection { threshold: 10, valley_depth: 20, max_drift: 0, settle_volume: 20 }
 
 // Reads signals that are 10 µL apart, starting at 0.
 fn finder_after(signals: [Int], settings: Detection = detection) -> PeakFinder {
@@ -58,4 +58,40 @@ test "a baseline that steps down doesn't hide the next peak" {
 
 test "the recovery from a brief dip isn't a peak" {
   expect spans([0, 0, -200, -500, -200, 0, 0, 0]).is_empty()
+}
+
+test "overlapping peaks are split at the bottom of the valley" {
+  expect finder_after([0, 50, 90, 60, 40, 45, 60, 200, 70, 0, 0, 0]).peaks == [
+    Peak { start: 0, end: 40, top: Reading { volume: 20, signal: 90 } },
+    Peak { start: 40, end: 90, top: Reading { volume: 70, signal: 200 }, overlaps_previous: true },
+  ]
+}
+
+test "a flat valley is split in the middle" {
+  expect spans([0, 90, 40, 40, 40, 40, 90]) == [(0, 35), (35, none)]
+}
+
+test "a valley has to be deep enough on both sides" {
+  expect spans([0, 90, 70, 90]) == [(0, 20), (20, none)]
+  expect spans([0, 90, 71, 200]) == [(0, none)]
+  expect spans([0, 200, 70, 89, 30]) == [(0, none)]
+}
+
+test "a shallow dip is passed over for the deep one after it" {
+  expect spans([0, 200, 100, 110, 50, 120, 60, 90]) == [(0, 40), (40, 60), (60, none)]
+}
+
+test "a ripple under the threshold isn't split off as a peak" {
+  expect spans([0, 90, 0, 8, 0, 0, 0], Detection { ..detection, valley_depth: 4 }) == [(0, 40)]
+}
+
+test "a valley is forgotten when its peak ends" {
+  expect spans([0, 90, 0, 0, 0, 50, 90]) == [(0, 20), (40, none)]
+}
+
+test "a peak of any height is split from its neighbors, however many there are" (tops: List<u16>) {
+  signals = [0] + tops.flat_map(top => [120 + Int(top), 100])
+  peaks = finder_after(signals).peaks
+  expect peaks.map(peak => Int(peak.top.signal) - 120) == tops.map(top => Int(top))
+  for index, peak in peaks { expect peak.start == 20 * index }
 }
