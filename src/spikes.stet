@@ -6,7 +6,7 @@ import ./units { Reading }
 // The most readings in a row that a spike may last. Each reading sorts twice that many.
 pub type SpikeWidth = Int where 0 <= it <= 1000
 
-pub type SpikeFilter { width: SpikeWidth, window: List<Reading> = [] }
+pub type SpikeFilter { pub readonly width: SpikeWidth, pub readonly window: List<Reading> = [] }
   claim @window.size <= 2 * @width
 
 pub fn SpikeFilter.new(width: SpikeWidth) -> SpikeFilter { SpikeFilter { width } }

@@ -1,0 +1,51 @@
+// Turns the detector's raw readings into peaks.
+
+import ./peaks { Detection, Peak, PeakFinder, are_in_order }
+import ./spikes { SpikeFilter, SpikeWidth }
+import ./units { Reading, Signal, Volume }
+
+pub type Detector {
+  detection: Detection,
+  filter: SpikeFilter,
+  // This starts with the first reading that the filter lets out.
+  finder: PeakFinder? = none,
+  pub readonly last_read_at: Volume? = none,
+}
+  // Readings reach the finder in order of volume.
+  claim every j in 0..@filter.window.size {
+    every i in 0..j { @filter.window[i].volume < @filter.window[j].volume }
+  }
+  claim every reading in @filter.window { @last_read_at is some(last) and reading.volume <= last }
+  claim if @finder is some(finder) {
+    @last_read_at is some(last)
+      and finder.latest <= last
+      and every i in @filter.width..@filter.window.size { finder.latest < @filter.window[i].volume }
+  }
+
+pub fn Detector.new(detection: Detection, spike_width: SpikeWidth) -> Detector {
+  Detector { detection, filter: SpikeFilter.new(spike_width) }
+}
+
+pub fn Detector.peaks(self) -> [Peak] {
+  claim are_in_order(result)
+
+  if @finder is some(finder) { finder.peaks } else { [] }
+}
+
+pub fn Detector.is_in_peak(self) -> Bool { @finder is some(finder) and finder.is_in_peak() }
+
+pub fn Detector.baseline(self) -> Signal? { @finder?.baseline.signal() }
+
+// Only the first reading at each volume counts. While the pump stands still the detector sees the
+// same liquid again and again, and a bubble that's stuck there would outlast the filter.
+pub fn Detector.push(edit self, reading: Reading) {
+  if @last_read_at is some(last) and reading.volume <= last { return }
+  @last_read_at = reading.volume
+
+  cleaned = @filter.push(reading) else return
+  if edit @finder is some(finder) {
+    finder.push(cleaned)
+  } else {
+    @finder = PeakFinder.new(@detection, cleaned)
+  }
+}
