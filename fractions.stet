@@ -1,1 +1,108 @@
-// Directs a fraction collector.
+// Directs a fraction collector. The program that owns the hardware reports the pumped volume, the
+// detector's readings and rack changes, and after each round of reports it asks for a new order.
+
+import ./src/collector { Collector, Outlet, Rack }
+import ./src/detector { Detector }
+import ./src/peaks { Detection }
+import ./src/routing { Plumbing, Route, route }
+import ./src/spikes { SpikeWidth }
+import ./src/units { PositiveVolume, Reading, Signal, Volume }
+
+// A panic would lose the record of what's in the tubes.
+must not panic
+
+pub data Settings {
+  plumbing: Plumbing,
+  detection: Detection,
+  // A spike that lasts up to this many readings is ignored. Peaks are noticed that much later.
+  spike_width: SpikeWidth,
+  // The most microliters that may be pumped without a reading, so that a dead detector pauses the
+  // run and doesn't send it all to the waste.
+  max_unread_volume: PositiveVolume,
+}
+
+// Every case but `run` means that the pump has to stand still.
+pub type Pump = run | pause_for_tubes | pause_for_reading
+
+// What the hardware has to do from the last reported volume on.
+pub data Order {
+  outlet: Outlet,
+  pump: Pump,
+  // The pumped volume at which this order runs out. Report the volume again by then.
+  until: Int,
+  // The fresh tubes in the rack, including one that this order is about to start.
+  tubes_left: Int,
+}
+
+// Why a report was refused. Nothing has changed, and the run can go on.
+pub type Refusal =
+  | volume_went_back
+  | volume_too_large
+  // A rack has to have a tube, and its tubes have to hold more than the overrun volume.
+  | unusable_rack
+  // The rack was here before, and now lacks the tubes that were filled then.
+  | rack_differs
+
+// One run of a column, starting at a pumped volume of 0, with no rack.
+pub type Director { settings: Settings, detector: Detector, collector: Collector }
+  claim if @collector.rack is some(rack) { rack.capacity > @settings.plumbing.overrun_volume }
+
+export fn Director.new(settings: Settings) -> Director {
+  detector = Detector.new(settings.detection, settings.spike_width)
+  Director { settings, detector, collector: Collector.new() }
+}
+
+// Reports the microliters that have been pumped since the run began. The new liquid is booked to
+// the outlet of the standing order, so report this first whenever the pump has moved.
+export fn Director.report_volume(edit self, pumped: Int) fails Refusal {
+  if pumped < @collector.pumped { fail :volume_went_back }
+  to = Volume.of(pumped) else fail :volume_too_large
+  if to == @collector.pumped { return }
+
+  if @route().tube is some(tube) { @collector.pour(tube, to) } else { @collector.discard(to) }
+}
+
+// Reports the detector's signal at the last reported volume. Only the first one there counts.
+export fn Director.report_reading(edit self, signal: Signal) {
+  @detector.push(Reading { volume: @collector.pumped, signal })
+}
+
+// Reports that a rack is now under the outlet, in place of any other. Each of its tubes holds
+// `capacity` microliters. If the `id` has been here before, the tubes that were used stay used.
+export fn Director.load_rack(edit self, id: Int, tube_count: Int, capacity: Int) fails Refusal {
+  if tube_count < 1 or capacity <= @settings.plumbing.overrun_volume { fail :unusable_rack }
+  rack = Rack { id, tube_count, capacity: PositiveVolume.of(capacity) else fail :volume_too_large }
+  if not @collector.load_rack(rack) { fail :rack_differs }
+}
+
+// Reports that there's no rack under the outlet.
+export fn Director.remove_rack(edit self) { @collector.remove_rack() }
+
+// Returns what the hardware has to do now. Any report can change it.
+export fn Director.order(self) -> Order {
+  next = @route()
+  Order {
+    outlet: if next.tube is some(tube) { :tube(tube.place) } else { :waste },
+    pump: @pump_for(next),
+    until: next.until,
+    tubes_left: @collector.tubes_left(),
+  }
+}
+
+// Returns the signal that's now taken to be the solvent's, once there have been enough readings.
+export fn Director.baseline(self) -> Signal? { @detector.baseline() }
+
+fn Director.route(self) -> Route {
+  route(@collector, @detector.peaks(), @settings.plumbing, @pump_limit())
+}
+
+// Returns the pumped volume that can't be passed without another reading.
+fn Director.pump_limit(self) -> Int {
+  last_read_at = @detector.last_read_at else return 0
+  last_read_at + @settings.max_unread_volume
+}
+
+fn Director.pump_for(self, next: Route) -> Pump {
+  if next.needs_tubes { return :pause_for_tubes }
+  if @collector.pumped >= @pump_limit() { :pause_for_reading } else { :run }
+}

@@ -1,0 +1,94 @@
+import ./src/collector { Place }
+
+const settings = Settings {
+  plumbing: Plumbing { tubing_volume: 35, overrun_volume: 5 },
+  detection: Detection { threshold: 10, valley_depth: 20, max_drift: 0, settle_volume: 20 },
+  spike_width: 0,
+  max_unread_volume: 10,
+}
+
+// Read every 10 µL, these are peaks from 10 to 40 µL and from 40 to 70.
+const overlapping: List<Signal> = [0, 0, 50, 90, 40, 200, 70, 0, 0, 0, 0, 0, 0, 0, 0]
+
+fn tube(rack: Int, position: Int) -> Outlet { :tube(Place { rack, position }) }
+
+fn with_rack(tube_count: Int, capacity: Int) -> Director {
+  var director = Director.new(settings)
+  director.load_rack(1, tube_count, capacity)
+  director
+}
+
+// Obeys the orders, with a reading every 10 µL, until it's told to stop or the signals run out.
+fn Director.obey(edit self, signals: [Signal]) {
+  loop {
+    if @collector.pumped % 10 == 0 and signals.get(@collector.pumped / 10) is some(signal) {
+      @report_reading(signal)
+    }
+
+    order = @order()
+    if order.pump is not :run { return }
+    @report_volume(order.until)
+  }
+}
+
+fn Director.filled(self) -> List<(Outlet, Volume, Volume)> {
+  @collector.tubes.map(used => (Outlet.tube(used.place), used.from, used.to))
+}
+
+test "overlapping peaks get a tube each, one tubing volume after they were seen" {
+  var director = with_rack(9, 100)
+  director.obey(overlapping)
+  expect director.filled() == [(tube(1, 1), 45, 75), (tube(1, 2), 75, 105)]
+  expect director.collector.waste == 90 and director.baseline() == 0
+}
+
+test "the pump pauses when the tubes run out, and the peak goes on in the next rack" {
+  var director = with_rack(1, 25)
+  director.obey(overlapping)
+  expect director.order()
+    is Order { pump: :pause_for_tubes, until: 65, tubes_left: 0, outlet: :tube(_), .. }
+
+  director.report_volume(68)  // The pump slows down.
+  director.remove_rack()
+  expect director.order() is Order { pump: :pause_for_tubes, outlet: :waste, .. }
+  director.load_rack(2, 9, 100)
+  director.obey(overlapping)
+  expect director.filled() == [(tube(1, 1), 45, 68), (tube(2, 1), 68, 75), (tube(2, 2), 75, 105)]
+}
+
+test "a rack that's lifted and put back goes on with the same tube" {
+  var director = with_rack(9, 100)
+  director.obey(overlapping[..5])
+  director.remove_rack()
+  director.load_rack(1, 9, 100)
+  director.obey(overlapping)
+  expect director.filled() == [(tube(1, 1), 45, 75), (tube(1, 2), 75, 105)]
+}
+
+test "the pump waits for the detector" {
+  var director = with_rack(9, 100)
+  expect director.order().pump == :pause_for_reading
+  director.obey([0, 0, 0])
+  expect director.order() is Order { pump: :pause_for_reading, until: 30, .. }
+  director.report_reading(0)
+  expect director.order() is Order { pump: :run, until: 40, .. }
+}
+
+test "a pump that ignores its order is booked where the liquid really went" {
+  var director = with_rack(9, 100)
+  director.obey(overlapping[..5])
+  director.report_volume(500)
+  expect director.filled() == [(tube(1, 1), 45, 500)]
+  expect director.order().outlet == tube(1, 2)
+}
+
+test "a bad report is refused" {
+  var director = with_rack(9, 100)
+  director.obey(overlapping)
+  expect director.report_volume(each(149, -1, Int.min_value())) fails :volume_went_back
+  expect director.report_volume(1_000_000_000_001) fails :volume_too_large
+  expect director.load_rack(2, 0, 100) fails :unusable_rack
+  expect director.load_rack(2, 9, 5) fails :unusable_rack
+  expect director.load_rack(2, 9, Int.max_value()) fails :volume_too_large
+  expect director.load_rack(1, 1, 100) fails :rack_differs
+}
