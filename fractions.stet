@@ -3,10 +3,10 @@
 
 import ./src/collector { Collector, Outlet, Rack }
 import ./src/detector { Detector }
-import ./src/peaks { Detection }
+import ./src/peaks { Detection, Peak }
 import ./src/routing { Plumbing, Route, route }
 import ./src/spikes { SpikeWidth }
-import ./src/units { PositiveVolume, Reading, Signal, Volume }
+import ./src/units { PositiveVolume, Reading, Signal, Volume, max_volume }
 
 // A panic would lose the record of what's in the tubes.
 must not panic
@@ -46,6 +46,10 @@ pub type Refusal =
 // One run of a column, starting at a pumped volume of 0, with no rack.
 pub type Director { settings: Settings, detector: Detector, collector: Collector }
   claim if @collector.rack is some(rack) { rack.capacity > @settings.plumbing.overrun_volume }
+  // Only pumping changes the record of where the liquid went.
+  claim every method except [report_volume] {
+    @collector.tubes == old @collector.tubes and @collector.waste == old @collector.waste
+  }
 
 export fn Director.new(settings: Settings) -> Director {
   detector = Detector.new(settings.detection, settings.spike_width)
@@ -55,6 +59,25 @@ export fn Director.new(settings: Settings) -> Director {
 // Reports the microliters that have been pumped since the run began. The new liquid is booked to
 // the outlet of the standing order, so report this first whenever the pump has moved.
 export fn Director.report_volume(edit self, pumped: Int) fails Refusal {
+  claim fails == not (old @collector.pumped <= pumped <= max_volume)
+  claim if fails { identical(self, old self) }
+
+  // **Accounting.** The new liquid is added to the outlet that was ordered, and to no other.
+  spec order = (old self).order()
+  spec added = pumped - old @collector.pumped
+  claim if succeeds { @collector.pumped == pumped }
+  claim if succeeds {
+    every outlet: Outlet {
+      @collector.volume_in(outlet)
+        == (old @collector).volume_in(outlet) + if outlet == order.outlet { added } else { 0 }
+    }
+  }
+
+  // **No overflow,** as long as the pump overruns its orders by no more than was promised.
+  claim if pumped <= order.until + @settings.plumbing.overrun_volume {
+    if (old @collector).nothing_overflowed() { @collector.nothing_overflowed() }
+  }
+
   if pumped < @collector.pumped { fail :volume_went_back }
   to = Volume.of(pumped) else fail :volume_too_large
   if to == @collector.pumped { return }
@@ -70,6 +93,8 @@ export fn Director.report_reading(edit self, signal: Signal) {
 // Reports that a rack is now under the outlet, in place of any other. Each of its tubes holds
 // `capacity` microliters. If the `id` has been here before, the tubes that were used stay used.
 export fn Director.load_rack(edit self, id: Int, tube_count: Int, capacity: Int) fails Refusal {
+  claim if fails { identical(self, old self) }
+
   if tube_count < 1 or capacity <= @settings.plumbing.overrun_volume { fail :unusable_rack }
   rack = Rack { id, tube_count, capacity: PositiveVolume.of(capacity) else fail :volume_too_large }
   if not @collector.load_rack(rack) { fail :rack_differs }
@@ -80,6 +105,42 @@ export fn Director.remove_rack(edit self) { @collector.remove_rack() }
 
 // Returns what the hardware has to do now. Any report can change it.
 export fn Director.order(self) -> Order {
+  spec pumped = @collector.pumped
+  spec peaks = @detector.peaks()
+
+  claim (result.pump is :run) == (result.until > pumped)
+
+  // **Offset.** A microliter is ordered into a tube exactly when it was part of a peak as it passed
+  // the detector, one tubing volume earlier.
+  claim every at in pumped..result.until {
+    (result.outlet is :tube(_)) == any peak in peaks { @is_at_outlet(peak, at) }
+  }
+
+  // **No mixing.** All that's in that tube, and all that's ordered into it, is of one peak.
+  claim if result.pump is :run and result.outlet is :tube(_) {
+    any peak in peaks {
+      every at in pumped - @collector.volume_in(result.outlet)..result.until {
+        @is_at_outlet(peak, at)
+      }
+    }
+  }
+
+  // The tube is one that's really under the outlet.
+  claim if result.outlet is :tube(place) {
+    @collector.rack is some(rack)
+      and place.rack == rack.id
+      and 1 <= place.position <= rack.tube_count
+  }
+
+  // The pump is never paused without a reason.
+  claim if result.pump is :pause_for_tubes {
+    result.tubes_left == 0 and any peak in peaks { @is_at_outlet(peak, pumped) }
+  }
+
+  claim if result.pump is :pause_for_reading {
+    not (@detector.last_read_at is some(last) and pumped - last < @settings.max_unread_volume)
+  }
+
   next = @route()
   Order {
     outlet: if next.tube is some(tube) { :tube(tube.place) } else { :waste },
@@ -91,6 +152,11 @@ export fn Director.order(self) -> Order {
 
 // Returns the signal that's now taken to be the solvent's, once there have been enough readings.
 export fn Director.baseline(self) -> Signal? { @detector.baseline() }
+
+// Returns whether the microliter that leaves the outlet at the pumped volume `at` is of this peak.
+spec fn Director.is_at_outlet(self, peak: Peak, at: Int) -> Bool {
+  peak.includes(at - @settings.plumbing.tubing_volume)
+}
 
 fn Director.route(self) -> Route {
   route(@collector, @detector.peaks(), @settings.plumbing, @pump_limit())

@@ -46,6 +46,17 @@ pub type Collector {
     }
   }
 
+pub spec fn Collector.volume_in(self, outlet: Outlet) -> Int {
+  match outlet {
+    :waste => @waste
+    :tube(place) => @tubes.sum(tube => if tube.place == place { tube.to - tube.from } else { 0 })
+  }
+}
+
+pub spec fn Collector.nothing_overflowed(self) -> Bool {
+  every tube in @tubes { tube.to - tube.from <= tube.capacity }
+}
+
 pub fn Collector.new() -> Collector { Collector {} }
 
 // Puts a rack under the outlet. One that was there before goes on after its last used tube, so this

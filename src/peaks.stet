@@ -30,6 +30,13 @@ pub data Peak {
 // Returns whether all of the peak passed the detector before the microliter `at`.
 pub fn Peak.is_before(self, at: Int) -> Bool { @end is some(end) and end <= at }
 
+pub spec fn Peak.includes(self, at: Int) -> Bool {
+  match @end {
+    some(end) => @start <= at < end
+    none => @start <= at
+  }
+}
+
 pub spec fn are_in_order(peaks: [Peak]) -> Bool {
   (every peak in peaks { not peak.is_before(peak.start) }) and every j in 0..peaks.size {
     every i in 0..j { peaks[i].is_before(peaks[j].start) }
