@@ -3,6 +3,7 @@
 
 import ./src/collector { Collector, Outlet, Rack }
 import ./src/detector { Detector }
+import ./src/gradient { BadGradient, Blend, Gradient, GradientPoint }
 import ./src/peaks { Detection, Peak }
 import ./src/routing { Plumbing, Route, route }
 import ./src/spikes { SpikeWidth }
@@ -30,6 +31,10 @@ pub data Order {
   pump: Pump,
   // The pumped volume at which this order runs out. Report the volume again by then.
   until: Int,
+  blend: Blend,
+  is_blend_held: Bool,
+  // How far the gradient has got, which is the pumped volume less what was pumped during holds.
+  gradient_volume: Volume,
   // The fresh tubes in the rack, including one that this order is about to start.
   tubes_left: Int,
 }
@@ -44,16 +49,31 @@ pub type Refusal =
   | rack_differs
 
 // One run of a column, starting at a pumped volume of 0, with no rack.
-pub type Director { settings: Settings, detector: Detector, collector: Collector }
+pub type Director {
+  settings: Settings,
+  gradient: Gradient,
+  detector: Detector,
+  collector: Collector,
+  gradient_volume: Volume = 0,
+}
+  claim @gradient_volume <= @collector.pumped
   claim if @collector.rack is some(rack) { rack.capacity > @settings.plumbing.overrun_volume }
   // Only pumping changes the record of where the liquid went.
   claim every method except [report_volume] {
     @collector.tubes == old @collector.tubes and @collector.waste == old @collector.waste
   }
+  // **Steady blend.** No report changes the blend if it finds the detector in a peak, or leaves it
+  // in one.
+  claim every pub method {
+    if old @detector.is_in_peak() or @detector.is_in_peak() {
+      @order().blend == (old self).order().blend
+    }
+  }
 
-export fn Director.new(settings: Settings) -> Director {
+export fn Director.new(settings: Settings, gradient: [GradientPoint]) -> Director
+    fails BadGradient {
   detector = Detector.new(settings.detection, settings.spike_width)
-  Director { settings, detector, collector: Collector.new() }
+  Director { settings, gradient: Gradient.new(gradient), detector, collector: Collector.new() }
 }
 
 // Reports the microliters that have been pumped since the run began. The new liquid is booked to
@@ -78,11 +98,18 @@ export fn Director.report_volume(edit self, pumped: Int) fails Refusal {
     if (old @collector).nothing_overflowed() { @collector.nothing_overflowed() }
   }
 
+  // The gradient moves on with the pump, except while it's held.
+  claim if succeeds {
+    @gradient_volume == order.gradient_volume + if order.is_blend_held { 0 } else { added }
+  }
+
   if pumped < @collector.pumped { fail :volume_went_back }
   to = Volume.of(pumped) else fail :volume_too_large
   if to == @collector.pumped { return }
 
-  if @route().tube is some(tube) { @collector.pour(tube, to) } else { @collector.discard(to) }
+  next = @route()
+  if not @is_blend_held() { @gradient_volume += to - @collector.pumped }
+  if next.tube is some(tube) { @collector.pour(tube, to) } else { @collector.discard(to) }
 }
 
 // Reports the detector's signal at the last reported volume. Only the first one there counts.
@@ -109,6 +136,7 @@ export fn Director.order(self) -> Order {
   spec peaks = @detector.peaks()
 
   claim (result.pump is :run) == (result.until > pumped)
+  claim result.is_blend_held == @detector.is_in_peak()
 
   // **Offset.** A microliter is ordered into a tube exactly when it was part of a peak as it passed
   // the detector, one tubing volume earlier.
@@ -146,6 +174,9 @@ export fn Director.order(self) -> Order {
     outlet: if next.tube is some(tube) { :tube(tube.place) } else { :waste },
     pump: @pump_for(next),
     until: next.until,
+    blend: @gradient.blend_at(@gradient_volume),
+    is_blend_held: @is_blend_held(),
+    gradient_volume: @gradient_volume,
     tubes_left: @collector.tubes_left(),
   }
 }
@@ -157,6 +188,10 @@ export fn Director.baseline(self) -> Signal? { @detector.baseline() }
 spec fn Director.is_at_outlet(self, peak: Peak, at: Int) -> Bool {
   peak.includes(at - @settings.plumbing.tubing_volume)
 }
+
+// The hold follows the detector and not the outlet, since the blend can't affect liquid that has
+// already left the column.
+fn Director.is_blend_held(self) -> Bool { @detector.is_in_peak() }
 
 fn Director.route(self) -> Route {
   route(@collector, @detector.peaks(), @settings.plumbing, @pump_limit())

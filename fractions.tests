@@ -7,13 +7,19 @@ const settings = Settings {
   max_unread_volume: 10,
 }
 
+// The blend rises by 1 for each microliter.
+const ramp: List<GradientPoint> = [
+  GradientPoint { volume: 0, blend: 0 },
+  GradientPoint { volume: 10_000, blend: 10_000 },
+]
+
 // Read every 10 µL, these are peaks from 10 to 40 µL and from 40 to 70.
 const overlapping: List<Signal> = [0, 0, 50, 90, 40, 200, 70, 0, 0, 0, 0, 0, 0, 0, 0]
 
 fn tube(rack: Int, position: Int) -> Outlet { :tube(Place { rack, position }) }
 
 fn with_rack(tube_count: Int, capacity: Int) -> Director {
-  var director = Director.new(settings)
+  var director = Director.new(settings, ramp)
   director.load_rack(1, tube_count, capacity)
   director
 }
@@ -63,6 +69,19 @@ test "a rack that's lifted and put back goes on with the same tube" {
   director.load_rack(1, 9, 100)
   director.obey(overlapping)
   expect director.filled() == [(tube(1, 1), 45, 75), (tube(1, 2), 75, 105)]
+}
+
+test "the blend is held through overlapping peaks, and then goes on from where it was" {
+  var director = with_rack(9, 100), blends = List<(Blend, Bool)>()
+  for index, signal in overlapping[..12] {
+    director.report_volume(10 * index)
+    director.report_reading(signal)
+    blends.push((director.order().blend, director.order().is_blend_held))
+  }
+
+  expect blends[..2] == [(0, false), (10, false)]
+  expect blends[2..9].all(blend => blend == (20, true))
+  expect blends[9..] == [(20, false), (30, false), (40, false)]
 }
 
 test "the pump waits for the detector" {
