@@ -23,7 +23,7 @@ pub data Settings {
 }
 
 // Every case but `run` means that the pump has to stand still.
-pub type Pump = run | pause_for_tubes | pause_for_reading
+pub type Pump = run | pause_for_tubes | pause_for_reading | finished
 
 // What the hardware has to do from the last reported volume on.
 pub data Order {
@@ -57,6 +57,7 @@ pub type Director {
   gradient_volume: Volume = 0,
 }
   claim @gradient_volume <= @collector.pumped
+  claim if @detector.last_read_at is some(last) { last <= @collector.pumped }
   claim if @collector.rack is some(rack) { rack.capacity > @settings.plumbing.overrun_volume }
   // Only pumping changes the record of where the liquid went.
   claim every method except [report_volume] {
@@ -130,13 +131,17 @@ export fn Director.load_rack(edit self, id: Int, tube_count: Int, capacity: Int)
 // Reports that there's no rack under the outlet.
 export fn Director.remove_rack(edit self) { @collector.remove_rack() }
 
+// Ends the run with the liquid that has passed the detector so far. Keep following the orders until
+// one says `finished`, since part of a peak may still be in the tubing.
+export fn Director.finish(edit self) { @detector.stop(@collector.pumped) }
+
 // Returns what the hardware has to do now. Any report can change it.
 export fn Director.order(self) -> Order {
   spec pumped = @collector.pumped
   spec peaks = @detector.peaks()
 
   claim (result.pump is :run) == (result.until > pumped)
-  claim result.is_blend_held == @detector.is_in_peak()
+  claim result.is_blend_held == (@detector.is_in_peak() or @detector.is_stopped)
 
   // **Offset.** A microliter is ordered into a tube exactly when it was part of a peak as it passed
   // the detector, one tubing volume earlier.
@@ -169,6 +174,11 @@ export fn Director.order(self) -> Order {
     not (@detector.last_read_at is some(last) and pumped - last < @settings.max_unread_volume)
   }
 
+  // A run that has been ended goes on exactly until no peak is left in the tubing.
+  claim (result.pump is :finished)
+    == (@detector.is_stopped
+      and every peak in peaks { peak.is_before(pumped - @settings.plumbing.tubing_volume) })
+
   next = @route()
   Order {
     outlet: if next.tube is some(tube) { :tube(tube.place) } else { :waste },
@@ -190,20 +200,27 @@ spec fn Director.is_at_outlet(self, peak: Peak, at: Int) -> Bool {
 }
 
 // The hold follows the detector and not the outlet, since the blend can't affect liquid that has
-// already left the column.
-fn Director.is_blend_held(self) -> Bool { @detector.is_in_peak() }
+// already left the column. Once the detector is stopped, a peak could be passing unseen.
+fn Director.is_blend_held(self) -> Bool { @detector.is_in_peak() or @detector.is_stopped }
 
 fn Director.route(self) -> Route {
   route(@collector, @detector.peaks(), @settings.plumbing, @pump_limit())
 }
 
-// Returns the pumped volume that can't be passed without another reading.
+// Returns the pumped volume at which another reading is due, or at which the run is finished.
 fn Director.pump_limit(self) -> Int {
+  if @detector.is_stopped {
+    last_peak = @detector.peaks().last() else return 0
+    end = last_peak.end else never
+    return end + @settings.plumbing.tubing_volume
+  }
+
   last_read_at = @detector.last_read_at else return 0
   last_read_at + @settings.max_unread_volume
 }
 
 fn Director.pump_for(self, next: Route) -> Pump {
   if next.needs_tubes { return :pause_for_tubes }
-  if @collector.pumped >= @pump_limit() { :pause_for_reading } else { :run }
+  if @collector.pumped < @pump_limit() { return :run }
+  if @detector.is_stopped { :finished } else { :pause_for_reading }
 }

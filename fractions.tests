@@ -84,6 +84,31 @@ test "the blend is held through overlapping peaks, and then goes on from where i
   expect blends[9..] == [(20, false), (30, false), (40, false)]
 }
 
+test "ending the run in a peak still collects what's in the tubing" {
+  var director = with_rack(9, 100)
+  director.obey(overlapping[..4])
+  director.finish()
+  director.obey(overlapping)  // These readings come too late to count.
+  director.finish()
+  expect director.order() is Order { pump: :finished, outlet: :waste, blend: 20, .. }
+  expect director.filled() == [(tube(1, 1), 45, 75)] and director.collector.pumped == 75
+}
+
+test "a run that's ending still waits for tubes" {
+  var director = Director.new(settings, ramp)
+  director.obey(overlapping[..4])
+  director.finish()
+  director.obey([])
+  expect director.order() is Order { pump: :pause_for_tubes, until: 45, .. }
+}
+
+test "a run with no peak in the tubing is finished at once" {
+  var director = with_rack(9, 100)
+  director.obey(overlapping[..each(0, 2, overlapping.size)])
+  director.finish()
+  expect director.order().pump == :finished
+}
+
 test "the pump waits for the detector" {
   var director = with_rack(9, 100)
   expect director.order().pump == :pause_for_reading

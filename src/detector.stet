@@ -10,13 +10,15 @@ pub type Detector {
   // This starts with the first reading that the filter lets out.
   finder: PeakFinder? = none,
   pub readonly last_read_at: Volume? = none,
+  pub readonly is_stopped: Bool = false,
 }
   // Readings reach the finder in order of volume.
   claim every j in 0..@filter.window.size {
     every i in 0..j { @filter.window[i].volume < @filter.window[j].volume }
   }
   claim every reading in @filter.window { @last_read_at is some(last) and reading.volume <= last }
-  claim if @finder is some(finder) {
+  claim if @is_stopped { not @is_in_peak() }
+  claim if not @is_stopped and @finder is some(finder) {
     @last_read_at is some(last)
       and finder.latest <= last
       and every i in @filter.width..@filter.window.size { finder.latest < @filter.window[i].volume }
@@ -39,6 +41,7 @@ pub fn Detector.baseline(self) -> Signal? { @finder?.baseline.signal() }
 // Only the first reading at each volume counts. While the pump stands still the detector sees the
 // same liquid again and again, and a bubble that's stuck there would outlast the filter.
 pub fn Detector.push(edit self, reading: Reading) {
+  if @is_stopped { return }
   if @last_read_at is some(last) and reading.volume <= last { return }
   @last_read_at = reading.volume
 
@@ -48,4 +51,13 @@ pub fn Detector.push(edit self, reading: Reading) {
   } else {
     @finder = PeakFinder.new(@detection, cleaned)
   }
+}
+
+// Ends any open peak at the volume `at`, and ignores all later readings.
+pub fn Detector.stop(edit self, at: Volume) {
+  proved require if @last_read_at is some(last) { last <= at }
+
+  if @is_stopped { return }
+  @is_stopped = true
+  if edit @finder is some(finder) { finder.cut_off(at) }
 }

@@ -108,6 +108,14 @@ pub fn PeakFinder.push(edit self, reading: Reading) {
   }
 }
 
+// Ends any open peak at the volume `at`, whatever the signal is.
+pub fn PeakFinder.cut_off(edit self, at: Volume) {
+  proved require at >= @latest
+
+  @latest = at
+  if @is_in_peak() { @end_peak(at) }
+}
+
 // The most that the signal may wander while it counts as level.
 fn Detection.noise(self) -> Int { @threshold / 2 }
 
