@@ -7,6 +7,7 @@ import ./src/gradient { BadGradient, Blend, Gradient, GradientPoint }
 import ./src/peaks { Detection, Peak }
 import ./src/routing { Plumbing, Route, route }
 import ./src/spikes { SpikeWidth }
+import ./src/tube_map { TubeMap, tube_map }
 import ./src/units { PositiveVolume, Reading, Signal, Volume, max_volume }
 
 // A panic would lose the record of what's in the tubes.
@@ -189,6 +190,38 @@ export fn Director.order(self) -> Order {
     gradient_volume: @gradient_volume,
     tubes_left: @collector.tubes_left(),
   }
+}
+
+// Returns the map of tubes to peaks, as it stands. It can be asked for at any time.
+export fn Director.map(self) -> TubeMap {
+  spec peaks = @detector.peaks()
+
+  claim result.pumped == @collector.pumped and result.waste == @collector.waste
+  claim result.tubes.map(mapped => mapped.tube) == @collector.tubes
+  claim result.peaks.map(mapped => mapped.peak) == peaks
+  claim every mapped in result.tubes {
+    mapped.has_overflowed == (mapped.tube.to - mapped.tube.from > mapped.tube.capacity)
+  }
+
+  // **True map.** A tube lists every peak that it got a microliter of, and no other.
+  claim every mapped in result.tubes {
+    every index, peak in peaks {
+      every at in mapped.tube.from..mapped.tube.to {
+        if @is_at_outlet(peak, at) {
+          any share in mapped.shares { share.peak == index }
+        }
+      }
+    }
+  }
+
+  claim every mapped in result.tubes {
+    every share in mapped.shares {
+      0 <= share.peak < peaks.size
+        and any at in mapped.tube.from..mapped.tube.to { @is_at_outlet(peaks[share.peak], at) }
+    }
+  }
+
+  tube_map(@collector, @detector.peaks(), @settings.plumbing.tubing_volume)
 }
 
 // Returns the signal that's now taken to be the solvent's, once there have been enough readings.

@@ -1,4 +1,5 @@
 import ./src/collector { Place }
+import ./src/tube_map { Share }
 
 const settings = Settings {
   plumbing: Plumbing { tubing_volume: 35, overrun_volume: 5 },
@@ -46,6 +47,8 @@ test "overlapping peaks get a tube each, one tubing volume after they were seen"
   director.obey(overlapping)
   expect director.filled() == [(tube(1, 1), 45, 75), (tube(1, 2), 75, 105)]
   expect director.collector.waste == 90 and director.baseline() == 0
+  expect director.map().tubes.map(used => used.shares)
+    == [[Share { peak: 0, volume: 30 }], [Share { peak: 1, volume: 30 }]]
 }
 
 test "the pump pauses when the tubes run out, and the peak goes on in the next rack" {
