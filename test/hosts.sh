@@ -1,5 +1,5 @@
 #!/bin/sh
-# Builds the library for C, and runs the demo. It runs in the package's folder.
+# Builds the library for C, and runs the demo and the C tests. It runs in the package's folder.
 set -eu
 
 stet build --lib c fractions.stet -o dist/c
@@ -12,3 +12,6 @@ compile() {
 compile demo
 dist/demo > dist/demo.txt
 diff hosts/c/demo.txt dist/demo.txt
+
+compile tests
+dist/tests

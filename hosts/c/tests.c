@@ -1,0 +1,137 @@
+// Tests what only the built library shows: bad values from C, and a very long run.
+#include <stdio.h>
+#include <stdlib.h>
+#include "fractions.h"
+
+#define EXPECT(condition) \
+  do { \
+    if (!(condition)) { \
+      fprintf(stderr, "%s:%d: failed: %s\n", __FILE__, __LINE__, #condition); \
+      exit(1); \
+    } \
+  } while (0)
+
+enum { POLL = 20, TUBING = 300 };
+
+// An order can run out just after a poll, and the pump then takes up to another poll to stop.
+static const fractions_Settings settings = {
+  .plumbing = {.tubing_volume = TUBING, .overrun_volume = 2 * POLL},
+  .detection = {.threshold = 50, .valley_depth = 50, .max_drift = 10, .settle_volume = 100},
+  .spike_width = 1,
+  .max_unread_volume = 5 * POLL,
+};
+
+static const fractions_GradientPoint ramp[] = {{0, 0}, {100000000, 10000}};
+
+static fractions_Director new_director(void) {
+  fractions_DirectorOrBadGradient made = fractions_Director_new(&settings, (fractions_GradientPointSlice){ramp, 2});
+  EXPECT(made.kind == fractions_DirectorOrBadGradient_ok);
+  return made.ok;
+}
+
+static bool is_accepted(fractions_NothingOrRefusal answer) { return answer.kind == fractions_NothingOrRefusal_ok; }
+
+static bool is_refused(fractions_NothingOrRefusal answer, fractions_Refusal reason) {
+  return answer.kind == fractions_NothingOrRefusal_failed && answer.failed == reason;
+}
+
+static void test_bad_settings(void) {
+  fractions_DirectorOrBadGradient made;
+  fractions_Settings bad = settings;
+  bad.plumbing.tubing_volume = -1;
+  EXPECT(fractions_try_Director_new(NULL, &bad, (fractions_GradientPointSlice){ramp, 2}, &made) != fractions_RETURNED);
+
+  fractions_GradientPoint too_strong = {.volume = 0, .blend = 10001};
+  fractions_GradientPointSlice points = {&too_strong, 1};
+  EXPECT(fractions_try_Director_new(NULL, &settings, points, &made) != fractions_RETURNED);
+
+  made = fractions_Director_new(&settings, (fractions_GradientPointSlice){NULL, 0});
+  EXPECT(made.kind == fractions_DirectorOrBadGradient_failed && made.failed == fractions_BadGradient_empty);
+}
+
+static void test_extreme_reports(void) {
+  fractions_Director director = new_director();
+  EXPECT(is_refused(fractions_Director_report_volume(&director, INT64_MIN), fractions_Refusal_volume_went_back));
+  EXPECT(is_refused(fractions_Director_report_volume(&director, INT64_MAX), fractions_Refusal_volume_too_large));
+  EXPECT(is_refused(fractions_Director_load_rack(&director, 1, -1, 500), fractions_Refusal_unusable_rack));
+  EXPECT(is_accepted(fractions_Director_load_rack(&director, INT64_MIN, INT64_MAX, fractions_max_volume)));
+
+  for (int64_t tenth = 0; tenth <= 10; tenth++) {
+    EXPECT(is_accepted(fractions_Director_report_volume(&director, tenth * (fractions_max_volume / 10))));
+    fractions_Director_report_reading(&director, tenth % 4 < 2 ? INT32_MIN : INT32_MAX);
+  }
+
+  fractions_TubeMap map = fractions_Director_map(&director);
+  EXPECT(map.pumped == fractions_max_volume);
+  fractions_drop_TubeMap(&map);
+  fractions_drop_Director(&director);
+}
+
+// In every 4 mL there are two overlapping triangles, and then solvent.
+static int32_t triangles(int64_t volume) {
+  int64_t first = 600 - llabs(volume % 4000 - 1000), second = 600 - llabs(volume % 4000 - 1800);
+  int64_t higher = first > second ? first : second;
+  return higher > 0 ? (int32_t)(10 * higher) : 0;
+}
+
+// The pump doesn't stop at an order's end. It's polled, and it coasts when it's paused. The tubes
+// are kept here too, to be compared with the map.
+static void test_long_run_with_a_polled_pump(void) {
+  enum { PAIRS = 50000, TUBES_PER_RACK = 49, CAPACITY = 500, RACKS = PAIRS / 5 };
+  static int64_t levels[RACKS][TUBES_PER_RACK];
+  int64_t pumped = 0, waste = 0, rack = -1;
+  bool is_moving = false;
+  fractions_Director director = new_director();
+
+  for (;;) {
+    EXPECT(is_accepted(fractions_Director_report_volume(&director, pumped)));
+    fractions_Director_report_reading(&director, triangles(pumped));
+    if (pumped >= 4000 * (int64_t)PAIRS) fractions_Director_finish(&director);
+
+    fractions_Order order = fractions_Director_order(&director);
+    if (order.pump == fractions_Pump_finished) break;
+    if (order.pump != fractions_Pump_run && !is_moving) {
+      rack++;
+      EXPECT(order.pump == fractions_Pump_pause_for_tubes && rack < RACKS);
+      EXPECT(is_accepted(fractions_Director_load_rack(&director, rack, TUBES_PER_RACK, CAPACITY)));
+      continue;
+    }
+
+    int64_t flow = POLL - rand() % (POLL / 2);
+    is_moving = order.pump == fractions_Pump_run;
+    pumped += flow;
+    if (order.outlet.kind == fractions_Outlet_waste) {
+      waste += flow;
+    } else {
+      int64_t *level = &levels[order.outlet.tube.rack][order.outlet.tube.position - 1];
+      *level += flow;
+      EXPECT(*level <= CAPACITY);
+    }
+  }
+
+  fractions_TubeMap map = fractions_Director_map(&director);
+  EXPECT(map.pumped == pumped && map.waste == waste && map.peaks.size == 2 * PAIRS);
+
+  int64_t collected = 0;
+  for (size_t i = 0; i < map.tubes.size; i++) {
+    fractions_Tube tube = map.tubes.data[i].tube;
+    EXPECT(tube.to - tube.from == levels[tube.place.rack][tube.place.position - 1]);
+    collected += tube.to - tube.from;
+  }
+  EXPECT(collected + waste == pumped);
+
+  for (size_t i = 0; i < map.peaks.size; i++) {
+    const fractions_MappedPeak *found = &map.peaks.data[i];
+    EXPECT(found->peak.overlaps_previous == (i % 2 == 1));
+    EXPECT(found->wasted <= settings.plumbing.overrun_volume);
+  }
+
+  fractions_drop_TubeMap(&map);
+  fractions_drop_Director(&director);
+}
+
+int main(void) {
+  test_bad_settings();
+  test_extreme_reports();
+  test_long_run_with_a_polled_pump();
+}
