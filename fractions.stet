@@ -60,6 +60,8 @@ pub type Director {
   claim @gradient_volume <= @collector.pumped
   claim if @detector.last_read_at is some(last) { last <= @collector.pumped }
   claim if @collector.rack is some(rack) { rack.capacity > @settings.plumbing.overrun_volume }
+  claim every method { @settings == old @settings }
+  claim every method except [load_rack, remove_rack] { @collector.rack == old @collector.rack }
   // Only pumping changes the record of where the liquid went.
   claim every method except [report_volume] {
     @collector.tubes == old @collector.tubes and @collector.waste == old @collector.waste
@@ -74,6 +76,8 @@ pub type Director {
 
 export fn Director.new(settings: Settings, gradient: [GradientPoint]) -> Director
     fails BadGradient {
+  claim if succeeds { result.settings == settings and result.collector.pumped == 0 }
+
   detector = Detector.new(settings.detection, settings.spike_width)
   Director { settings, gradient: Gradient.new(gradient), detector, collector: Collector.new() }
 }
@@ -123,6 +127,17 @@ export fn Director.report_reading(edit self, signal: Signal) {
 // `capacity` microliters. If the `id` has been here before, the tubes that were used stay used.
 export fn Director.load_rack(edit self, id: Int, tube_count: Int, capacity: Int) fails Refusal {
   claim if fails { identical(self, old self) }
+  claim if succeeds {
+    @collector.rack is some(rack)
+      and rack.id == id
+      and rack.tube_count == tube_count
+      and rack.capacity == capacity
+  }
+
+  // A usable rack that hasn't been here before is always accepted.
+  spec is_usable =
+    tube_count >= 1 and (old @settings).plumbing.overrun_volume < capacity <= max_volume
+  claim if is_usable and every tube in old @collector.tubes { tube.place.rack != id } { succeeds }
 
   if tube_count < 1 or capacity <= @settings.plumbing.overrun_volume { fail :unusable_rack }
   rack = Rack { id, tube_count, capacity: PositiveVolume.of(capacity) else fail :volume_too_large }
@@ -130,7 +145,11 @@ export fn Director.load_rack(edit self, id: Int, tube_count: Int, capacity: Int)
 }
 
 // Reports that there's no rack under the outlet.
-export fn Director.remove_rack(edit self) { @collector.remove_rack() }
+export fn Director.remove_rack(edit self) {
+  claim @collector.rack is none
+
+  @collector.remove_rack()
+}
 
 // Ends the run with the liquid that has passed the detector so far. Keep following the orders until
 // one says `finished`, since part of a peak may still be in the tubing.

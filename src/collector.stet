@@ -31,18 +31,21 @@ pub type Collector {
     every i in 0..j { @tubes[i].to <= @tubes[j].from }
   }
   claim @waste + @tubes.sum(tube => tube.to - tube.from) == @pumped
-  // **Fresh tubes.** No place is filled twice.
+  // **Fresh tubes.** No place is filled twice, and a rack's tubes are all of one size.
   claim every j in 0..@tubes.size {
     every i in 0..j {
       if @tubes[i].place.rack == @tubes[j].place.rack {
         @tubes[i].place.position < @tubes[j].place.position
+          and @tubes[i].capacity == @tubes[j].capacity
       }
     }
   }
   claim every tube in @tubes { tube.place.position >= 1 }
   claim if @rack is some(rack) {
     0 <= @last_position <= rack.tube_count and every tube in @tubes {
-      if tube.place.rack == rack.id { tube.place.position <= @last_position }
+      if tube.place.rack == rack.id {
+        tube.place.position <= @last_position and tube.capacity == rack.capacity
+      }
     }
   }
 
