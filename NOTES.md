@@ -24,3 +24,22 @@ SPEC.md is a short brief, so these were decided here.
 5. The solvent blend doesn't change during a peak.
 6. The map tells me which peaks are really in each tube.
 7. A bad report is refused and changes nothing. It never costs me the run.
+
+## Other rules
+- A run starts at a pumped volume of 0 with no rack, and the pump waits for the first reading. What
+  was in the tubing goes to waste. The first readings are taken to be solvent, and set the baseline.
+- Only the first reading at each pumped volume counts.
+- A peak starts at the last reading under the threshold, and ends where the signal leveled off. A
+  valley with a flat floor is cut in the middle.
+- If the baseline steps up, the step is collected as a peak until drift could explain it, so that a
+  saturated detector's flat top isn't thrown away. For the same reason, a low, flat peak ends early
+  once drift could explain it. A step down is followed as soon as it's level.
+- The blend is held from when a peak is noticed until it's known to have ended, and after `finish`.
+- With no rack, the pump keeps running until a peak reaches the outlet.
+- During a pause for tubes, the outlet stays over the last tube to catch what the pump coasts, even
+  if that's of the next peak. It goes to waste once that tube is brimming or its rack is gone.
+- Tubes are used in order from position 1. A rack whose id has been seen goes on after its last used
+  tube, so a rack that's been refilled with clean tubes needs a new id.
+- `finish` ends an open peak at the last reported volume. The last `spike_width` readings can't
+  start a new one.
+- A run can pump at most a million liters.

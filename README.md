@@ -1,2 +1,79 @@
 # Fraction collector director
-A library for a C program that runs a chromatography column. It decides when to switch test tubes.
+A library for the C program that runs a chromatography column. That program reports the pumped
+volume, the detector's readings and rack changes. The library follows the drifting baseline, finds
+peaks, splits them at valleys, and orders the liquid to waste or to a fresh tube, one tubing volume
+after the detector saw it. It holds the solvent blend during a peak, pauses the pump when the tubes
+run out, and returns a map of tubes to peaks.
+
+## Build it and run the demo
+    stet release fractions.stet --lib c -o dist/c
+    cc -O2 -iquote dist/c hosts/c/demo.c dist/c/fractions_rt.c dist/c/fractions_try.c \
+      dist/c/libfractions.a -pthread -lm -o dist/demo
+    dist/demo
+
+[The demo](hosts/c/demo.c) purifies three compounds on a simulated column, and is the program to
+start from. [Its output](hosts/c/demo.txt) lists each switch, and ends with the map:
+
+    Tube 2-1: 1450 uL, peak 3
+    Tube 2-2:  575 uL, peak 3
+    Peak 1: 1725 uL collected, 0 lost
+    Peak 2: 2175 uL collected, 0 lost
+    Peak 3: 2025 uL collected, 0 lost, overlaps the one before
+
+## Calling it
+dist/c/fractions.h documents every call and field. The calls' names begin with
+`fractions_Director_`, and all volumes are in microliters. Make a Director with `new`, from your
+settings and a solvent gradient, and then repeat this:
+
+1. Call `report_volume` with the total that's been pumped. This comes first, since the new liquid is
+   booked to the order that was standing.
+2. Report whatever else has happened, with `report_reading`, `load_rack` or `remove_rack`. To end
+   the run, call `finish`.
+3. Call `order`, and set the outlet and the blend as it says. If its `pump` is `run`, pump up to
+   `until` at most. Otherwise stop the pump, until there's a rack or a reading. The run is over when
+   it's `finished`.
+
+`map` works at any time. Free its result with `fractions_drop_TubeMap`, and the Director with
+`fractions_drop_Director`. Use a Director from one thread at a time. A setting that's out of range
+aborts `new`, so call it as the demo does, by `fractions_try_Director_new`.
+
+| Setting | How to choose it |
+|-|-|
+| `tubing_volume` | The volume between the detector and the outlet. |
+| `overrun_volume` | The most that the pump can run past `until`, counting polling and coasting. |
+| `threshold` | The height that starts a peak. Make it at least twice the noise, from lowest to highest. |
+| `valley_depth` | The fall and rise that split two peaks. Make it more than the noise. |
+| `max_drift` | The most that the baseline moves in a milliliter. Anything slower is taken for drift, so keep it tight. |
+| `settle_volume` | How long the signal stays level before a peak is over. About a quarter of a peak's width. |
+| `spike_width` | How many readings in a row a bubble can spoil. |
+| `max_unread_volume` | How far the pump may go without a reading. |
+
+The tubing is the library's only time to think. To catch all of a peak's front, `spike_width + 1`
+readings have to fit in it. To cut at the very bottom of a valley, the rise of `valley_depth` has to
+fit as well. A switch that's decided too late is made at once, and the map shows the loss or the
+mixed tube.
+
+## What's proved
+Here a peak means one that the library has found so far. Finding them is only tested.
+
+- Each pumped microliter is booked to exactly one tube or to the waste, as was ordered.
+- No tube overflows, as long as the pump never passes `until` by more than `overrun_volume`.
+- While the pump is told to run, a microliter is ordered into a tube exactly when it was part of a
+  peak one tubing volume earlier. So a peak with no tube to go to stops the pump.
+- The pump is never told to run a peak into a tube that holds anything else, or that isn't in the
+  rack. A tube that the outlet has left for other liquid is never filled again.
+- The pump is only paused for tubes while a peak is at the outlet, and only paused for a reading when
+  one is due. After `finish`, the run is finished exactly when no peak is left in the tubing.
+- The ordered blend doesn't change from when a peak is noticed until it's known to have ended.
+- The map lists, for each tube, every peak that it got any of, and no other.
+- A refused report changes nothing, and no report can make the library panic. It can still run out
+  of memory.
+
+## What's only tested
+- Removing spikes, following the baseline, and finding peaks and valleys. The tests use worked
+  examples, and made-up chromatograms with noise, drift and bubbles. None is from a real instrument.
+- The blend along the gradient, and the count of tubes left.
+- The map's volume for each peak, which is compared with a record of every microliter.
+- Calls from C, including a run of 200 liters and 100,000 peaks with a pump that overruns.
+
+The ranges of the settings and the gradient's points are checked at run time, by `new`.
