@@ -34,7 +34,11 @@ pub fn Detector.peaks(self) -> [Peak] {
   if @finder is some(finder) { finder.peaks } else { [] }
 }
 
-pub fn Detector.is_in_peak(self) -> Bool { @finder is some(finder) and finder.is_in_peak() }
+pub fn Detector.is_in_peak(self) -> Bool {
+  claim result == any peak in @peaks() { peak.end is none }
+
+  @finder is some(finder) and finder.is_in_peak()
+}
 
 pub fn Detector.baseline(self) -> Signal? { @finder?.baseline.signal() }
 
