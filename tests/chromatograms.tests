@@ -44,8 +44,9 @@ fn Compound.amount_in_peak(self, map: TubeMap, peak: Int) -> F64 {
   amount
 }
 
-// The racks are small, so they often run out in the middle of a peak.
-fn purify(mixture: [Compound], edit rng: random.Rng) -> TubeMap {
+// The racks are small, so they often run out in the middle of a peak. A dip is a bell curve with a
+// negative height.
+fn purify(mixture: [Compound], edit rng: random.Rng, dips: [Compound] = []) -> TubeMap {
   var director = Director.new(settings, [GradientPoint { volume: 0, blend: 0 }])
   var pumped = 0, racks = 0
   (drift, bubble_interval) = (rng.below(61) - 30, reading_interval * (20 + rng.below(100)))
@@ -66,6 +67,7 @@ fn purify(mixture: [Compound], edit rng: random.Rng) -> TubeMap {
       :pause_for_reading => {
         var signal = F64(drift * pumped / 1000 + rng.below(21) - 10)
         for compound in mixture { signal += compound.signal_at(pumped) }
+        for dip in dips { signal += dip.signal_at(pumped) }
         if pumped % bubble_interval == 0 { signal += F64(rng.below(20_000) - 10_000) }
         director.report_reading(i32(signal.to_int() else panic("the signal isn't finite")))
       }
@@ -114,4 +116,28 @@ test "compounds that overlap are split at their valleys" (seed: u32) {
   map = purify(mixture, edit rng)
   expect_separated(mixture, map, 0.9)
   expect map.peaks.map(found => found.peak.overlaps_previous) == [false, true, true]
+}
+
+fn expect_separated_despite_dips(seed: u32) {
+  var rng = random.new(seed)
+  mixture = [6000, 14_000, 22_000].map(center => {
+    Compound { center, width: 200 + rng.below(200), height: 2000 + rng.below(50_000) }
+  })
+
+  dips = mixture.map(compound => {
+    offset = (4 * compound.width + rng.below(1500)) * if rng.below(3) == 0 { -1 } else { 1 }
+    Compound { center: compound.center + offset, width: 150, height: -1000 - rng.below(5000) }
+  })
+
+  map = purify(mixture, edit rng, dips)
+  expect_separated(mixture, map, 0.98)
+  expect map.waste > run_volume / 2
+}
+
+test "a dip before or after each compound makes no difference" (seed: u32) {
+  expect_separated_despite_dips(seed)
+}
+
+test "nor does it when the solvent rises about as fast as it may" {
+  expect_separated_despite_dips(each(229_519_650, 229_521_942))
 }

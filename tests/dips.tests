@@ -111,3 +111,129 @@ test "a signal that stays level down there is a step, and is followed" {
   run = run_of([0, 0, 50, 90, 40, -500, -500, -500, -500, -450, -500])
   expect run.spans() == [(10, 50), (80, 100)] and run.director.baseline() == -500
 }
+
+test "after a long peak, even a dip that drift could explain is only a dip" {
+  depth = each(8, 30, 200, 500)
+  run = run_of([0, 0] + List.filled(200, 5000) + [-depth] + List.filled(6, 0), 100)
+  expect run.spans() == [(10, 2030)] and run.director.baseline() == 0
+}
+
+test "after a long peak and a dip, even a compound that drift could explain is a peak" {
+  run = run_of([0, 0] + List.filled(200, 5000) + [-500] + List.filled(20, 60) + [0, 0, 0], 100)
+  expect run.spans() == [(10, 2020), (2020, 2230)]
+}
+
+test "a bubble doesn't keep a peak open if the solvent begins to rise under it" {
+  signals = [0, 0] + List.filled(100, 5000) + [-500, 5000, 0, 0, 0]
+  run = run_of(List.filled_by(signals.size, at => signals[at] + max(0, at - 2)), 100)
+  expect run.spans() == [(10, 1020), (1020, 1040)]
+}
+
+test "two dips with a short recovery between them aren't a step" {
+  expect run_of([0, 0, 0, -5, -16, -5, 0, -12, 0], 100).spans().is_empty()
+}
+
+test "a compound right out of a second dip is caught from its first reading" {
+  signals = [0, 0, 0, 31, 42, 53, 42, 31, 0, 0, -1, -12, -23, -34, -23, -12, -1, 0]
+  run = run_of(signals + [-11, -22, -33, -22, -11, 34, 48, 34, 0], 100)
+  expect run.spans() == [(20, 80), (220, 260)]
+}
+
+test "tailing peaks on a drifting solvent, with no dip, end where their tails level off" {
+  (drift, ends) = each((1, [540, 760, 1330]), (0, [470, 690, 1260]), (-1, [500, 720, 1290]))
+  var signals = List.filled_by(200, at => drift * at)
+  for (start, height) in [(10, 4000), (60, 90), (100, 900)] {
+    var rest = height
+    for at in start..signals.size {
+      signals[at] += rest
+      rest = rest * 7 / 8
+    }
+  }
+
+  expect run_of(signals, 100).spans() == [(90, ends[0]), (590, ends[1]), (990, ends[2])]
+}
+
+type Gap = Int where 0 <= it <= 6
+type Length = Int where 1 <= it <= 40
+
+// This is too steep for any part of a swing to count as level.
+type Slope = Int where 11 <= it <= 200
+type Edge = Int where 0 <= it <= 5
+
+// A triangle that takes `length` readings to get to its tip, and as many to get back.
+type Swing { slope: Slope, length: Length }
+
+fn Swing.signals(self, sign: Int) -> List<Int> {
+  List.filled_by(2 * @length - 1, index => sign * @slope * min(index + 1, 2 * @length - 1 - index))
+}
+
+// It's high enough to have a valley beside it.
+fn Swing.peak(self) -> List<Int> { @signals(1).map(signal => signal + 20) }
+
+// `gap` readings of solvent, and then a dip, whose first and last readings may pass for noise.
+type Dip { gap: Gap, edge: Edge, swing: Swing }
+
+fn Dip.signals(self) -> List<Int> {
+  edge = List.filled(min(@edge, 1), -@edge)
+  List.filled(@gap, 0) + edge + @swing.signals(-1).map(signal => signal - @edge) + edge
+}
+
+type Compound { gap: Gap, swing: Swing }
+
+// What passes the detector. Each part is optional but the dip, so it comes in every kind of place.
+type Trace { lead: Gap, before: Swing?, dip: Dip, second_dip: Swing?, after: Compound? }
+
+// Expects one peak for each compound, with all of that compound in it and none of another, and that
+// the baseline ends up on the solvent. That changes by `drift` with each reading.
+fn Trace.expect_separated(self, max_drift: Int, drift: Int, scale: Int) {
+  var signals = List.filled(3 + @lead, 0), compounds = List<(Int, Int)>()
+  if @before is some(swing) {
+    compounds.push((signals.size, signals.size + swing.peak().size))
+    signals += swing.peak()
+  }
+
+  signals += @dip.signals()
+  if @second_dip is some(swing) { signals += [0] + swing.signals(-1) }
+  if @after is some(compound) {
+    signals += List.filled(compound.gap, 0)
+    compounds.push((signals.size, signals.size + compound.swing.peak().size))
+    signals += compound.swing.peak()
+  }
+
+  // The gradient has to be moving as soon as the solvent has been back for the settling volume.
+  signals += List.filled(max(4, 31 - signals.size), 0)
+  run = run_of(List.filled_by(signals.size, at => scale * signals[at] + drift * at), max_drift)
+
+  map = run.director.map()
+  expect map.peaks.size == compounds.size
+  for index, (from, to) in compounds {
+    peak = map.peaks[index].peak
+    expect peak.start < 10 * from and peak.end is some(end) and end >= 10 * (to - 1)
+  }
+
+  expect run.director.baseline() == i32(drift * (signals.size - 1))
+}
+
+test "wherever a dip comes, the compounds are the only peaks" (trace: Trace) {
+  trace.expect_separated(max_drift: 0, drift: 0, scale: 1)
+}
+
+test "and so they are when drift is allowed" (trace: Trace) {
+  trace.expect_separated(max_drift: 100, drift: 0, scale: 1)
+}
+
+// The signals are larger here, since a small dip or compound could be the solvent's own drift.
+test "and when the solvent drifts as fast as it may" (trace: Trace) {
+  trace.expect_separated(max_drift: 100, drift: each(1, -1), scale: 100)
+}
+
+test "a step down of any size is followed, on a drifting solvent too" (lead: Gap, before: Swing?) {
+  (drift, step) = (each(0, 1, -1), each(1..=30))
+  var signals = List.filled(3 + lead, 0)
+  if before is some(swing) { signals += swing.peak().map(signal => 100 * signal) }
+  signals += List.filled(30, -step)
+
+  run = run_of(List.filled_by(signals.size, at => signals[at] + drift * at), 100)
+  expect run.spans().size == if before is none { 0 } else { 1 }
+  expect run.director.baseline() == i32(drift * (signals.size - 1) - step)
+}
