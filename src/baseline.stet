@@ -36,6 +36,26 @@ pub fn Baseline.drop_to(edit self, signal: Signal) {
   @level = min(@level, Int(signal) * parts_per_unit)
 }
 
+// Moves straight up to a signal, if that's above the baseline.
+pub fn Baseline.raise_to(edit self, signal: Signal) {
+  @level = max(@level, Int(signal) * parts_per_unit)
+}
+
+// Returns where a signal gets to in `distance`, if it changes by `drift` for each milliliter.
+pub fn after_drift(signal: Signal, drift: Int, distance: Volume) -> Signal {
+  proved require drift.abs() <= 1 << 32
+
+  var baseline = Baseline.at(signal)
+  baseline.follow(if drift < 0 { i32.min_value() } else { i32.max_value() }, distance, drift.abs())
+  baseline.signal()
+}
+
+// Returns the change of signal for each milliliter, which is 0 unless `last` came after `first`.
+pub fn drift_between(first: Reading, last: Reading) -> Int {
+  if last.volume <= first.volume { return 0 }
+  (Int(last.signal) - first.signal) * parts_per_unit / (last.volume - first.volume)
+}
+
 // Returns whether `noise` and drift are enough to explain the change between two readings.
 pub fn is_level(first: Reading, last: Reading, noise: Int, max_drift: Drift) -> Bool {
   change = (Int(last.signal) - first.signal).abs()

@@ -32,3 +32,19 @@ test "a change is level if noise and drift explain it" {
   expect is_level(first, Reading { volume: 3000, signal: i32(sign * 25) }, 5, 10)
   expect not is_level(first, Reading { volume: 3000, signal: i32(sign * 26) }, 5, 10)
 }
+
+test "the baseline is raised to a higher signal, and not to a lower one" {
+  var baseline = Baseline.at(100)
+  baseline.raise_to(99)
+  expect baseline.signal() == 100
+  baseline.raise_to(140)
+  expect baseline.signal() == 140
+}
+
+test "drift is measured and carried on for each milliliter, as far as a signal can go" {
+  (first, sign) = (Reading { volume: 1000, signal: 5 }, each(1, -1))
+  expect drift_between(first, Reading { volume: 3000, signal: i32(5 + sign * 60) }) == sign * 30
+  expect drift_between(first, first) == 0
+  expect after_drift(5, sign * 30, 2000) == i32(5 + sign * 60)
+  expect after_drift(5, -(1 << 32), 1_000_000_000_000) == i32.min_value()
+}

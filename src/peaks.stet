@@ -2,6 +2,7 @@
 // the tubing's delay.
 
 import ./baseline { Baseline, Drift, is_level }
+import ./solvent { Sample, Solvent }
 import ./units { Height, PositiveVolume, Reading, Signal, Volume }
 
 // What counts as a peak.
@@ -49,6 +50,7 @@ type Valley { signal: Signal, from: Volume, to: Volume }
 pub type PeakFinder {
   detection: Detection,
   pub readonly baseline: Baseline,
+  solvent: Solvent,
   pub readonly latest: Volume,
   // The first reading of the stretch that has been level so far.
   level_from: Reading,
@@ -57,7 +59,7 @@ pub type PeakFinder {
   valley: Valley? = none,
 }
   claim are_in_order(@peaks)
-  claim @level_from.volume <= @latest
+  claim @solvent.last_seen.volume <= @latest and @level_from.volume <= @latest
   claim every peak in @peaks { peak.start < peak.top.volume <= @latest }
   claim every peak in @peaks {
     if peak.end is some(end) { peak.top.volume <= end <= @latest }
@@ -71,7 +73,8 @@ pub type PeakFinder {
 // The first reading is taken to be of solvent alone.
 pub fn PeakFinder.new(detection: Detection, first: Reading) -> PeakFinder {
   baseline = Baseline.at(first.signal)
-  PeakFinder { detection, baseline, latest: first.volume, level_from: first }
+  solvent = Solvent.new(detection, first)
+  PeakFinder { detection, baseline, solvent, latest: first.volume, level_from: first }
 }
 
 pub fn PeakFinder.is_in_peak(self) -> Bool { @peaks.last() is some(peak) and peak.end is none }
@@ -86,11 +89,9 @@ pub fn PeakFinder.push(edit self, reading: Reading) {
   previous = @latest
   @latest = reading.volume
   settled_from = @track_level(reading)
-  @baseline.follow(reading.signal, reading.volume - previous, @detection.max_drift)
-
-  // Between peaks a brief dip is ignored, or the recovery from it would look like a peak. During
-  // one, the baseline creeps up as fast as it could be drifting, and the tail brings it back down.
-  if @is_in_peak() or settled_from is not none { @baseline.drop_to(reading.signal) }
+  distance = reading.volume - previous
+  sample = Sample { reading, distance, settled_from, is_in_peak: @is_in_peak() }
+  @solvent.move_baseline(edit @baseline, sample)
 
   height = @baseline.height_of(reading.signal)
   if not @is_in_peak() {
@@ -98,8 +99,8 @@ pub fn PeakFinder.push(edit self, reading: Reading) {
     if height > @detection.threshold {
       @peaks.push(Peak { start: previous, end: none, top: reading })
     }
-  } else if settled_from is some(volume) and height <= @detection.noise() {
-    @end_peak(volume)
+  } else if settled_from is some(first) and height <= @detection.noise() {
+    @end_peak(first.volume)
   } else if @valley_before(reading) is some(volume) {
     @end_peak(volume)
     @peaks.push(Peak { start: volume, end: none, top: reading, overlaps_previous: true })
@@ -117,10 +118,10 @@ pub fn PeakFinder.cut_off(edit self, at: Volume) {
 }
 
 // The most that the signal may wander while it counts as level.
-fn Detection.noise(self) -> Int { @threshold / 2 }
+pub fn Detection.noise(self) -> Int { @threshold / 2 }
 
 // Each time that the signal has been level for the settling volume, returns where that began.
-fn PeakFinder.track_level(edit self, reading: Reading) -> Volume? {
+fn PeakFinder.track_level(edit self, reading: Reading) -> Reading? {
   proved require reading.volume == @latest
 
   first = @level_from
@@ -128,7 +129,7 @@ fn PeakFinder.track_level(edit self, reading: Reading) -> Volume? {
   if is_still_level and reading.volume - first.volume < @detection.settle_volume { return none }
 
   @level_from = reading
-  if is_still_level { first.volume } else { none }
+  if is_still_level { first } else { none }
 }
 
 // Returns the middle of the valley's floor, if this reading shows that another peak follows it.

@@ -112,6 +112,11 @@ test "a signal that stays level down there is a step, and is followed" {
   expect run.spans() == [(10, 50), (80, 100)] and run.director.baseline() == -500
 }
 
+test "the recovery from so long a dip is a step up, and is collected until drift could explain it" {
+  run = run_of([0, 0, -100, -100, -100] + List.filled(100, 0), 100)
+  expect run.spans() is [(40, some(900..=1000))] and run.director.baseline() == 0
+}
+
 test "after a long peak, even a dip that drift could explain is only a dip" {
   depth = each(8, 30, 200, 500)
   run = run_of([0, 0] + List.filled(200, 5000) + [-depth] + List.filled(6, 0), 100)

@@ -1,0 +1,147 @@
+// Decides which readings may move the baseline. Peaks and dips both hide the solvent, so this
+// remembers where it was last seen and which way it was going.
+
+import ./baseline { Baseline, after_drift, drift_between, is_level }
+import ./peaks { Detection }
+import ./units { Reading, Signal, Volume }
+
+pub type Solvent {
+  detection: Detection,
+  // Where the latest steady stretch of solvent began.
+  pub readonly last_seen: Reading,
+  // The start of the run or the latest step, and the average drift for each milliliter since then.
+  trend_from: Reading,
+  trend: Int = 0,
+  // This stays set through the recovery, until the signal is level or is plainly a compound's.
+  is_in_dip: Bool = false,
+  // The latest reading of a recovery from a dip.
+  back_up_at: Volume? = none,
+}
+  claim -@detection.max_drift <= @trend <= @detection.max_drift
+
+// A cleaned reading, and what the peak finder knows as it arrives.
+pub data Sample {
+  reading: Reading,
+  // The volume since the reading before.
+  distance: Volume,
+  // If the signal has now been level for the settling volume, the reading at which that began.
+  settled_from: Reading?,
+  is_in_peak: Bool,
+}
+
+pub fn Solvent.new(detection: Detection, first: Reading) -> Solvent {
+  Solvent { detection, last_seen: first, trend_from: first }
+}
+
+pub fn Solvent.move_baseline(edit self, edit baseline: Baseline, sample: Sample) {
+  proved require @last_seen.volume <= sample.reading.volume - sample.distance
+
+  // Until the signal is level, nothing takes the baseline lower than drift could have, either since
+  // the reading before or since the solvent was last seen. The 1 is for rounding.
+  spec step = (old @detection).max_drift * sample.distance / 1000
+  spec reach = (old @detection).max_drift * (sample.reading.volume - old @last_seen.volume) / 1000
+  claim if sample.settled_from is none {
+    baseline.signal() >= min((old baseline).signal() - step, old @last_seen.signal - reach) - 1
+  }
+
+  // Through a dip and its recovery, the level from before it never stands out from the baseline.
+  spec level_before = if sample.is_in_peak {
+    old @last_seen.signal
+  } else {
+    (old baseline).signal()
+  }
+
+  claim if @is_in_dip { baseline.signal() >= level_before }
+
+  Sample { reading, distance, is_in_peak, .. } = sample
+  var lowest = @lowest_at(reading.volume), settled_from = sample.settled_from
+  if not is_in_peak { lowest = min(lowest, baseline.signal()) }
+  if Int(lowest) - reading.signal > @detection.noise() {
+    @is_in_dip = true
+
+    // A level stretch that spans the recovery between two dips isn't a step.
+    if settled_from is some(first) and @back_up_at is some(up) and first.volume <= up {
+      settled_from = none
+    }
+  } else if @is_in_dip {
+    @back_up_at = reading.volume
+  }
+
+  if @is_in_dip {
+    // The signal is expected back at its old level, or higher if the solvent has been rising.
+    old_level = if is_in_peak { @last_seen.signal } else { baseline.signal() }
+    lowest = max(old_level, @drifted(@trend, reading.volume))
+  }
+
+  // During a peak the baseline creeps up as fast as it could be drifting, and the tail brings it
+  // back down, but no lower than the solvent is believed to be.
+  is_hidden = is_in_peak or @is_in_dip
+  signal = if is_hidden { max(reading.signal, lowest) } else { reading.signal }
+  baseline.follow(signal, distance, @detection.max_drift)
+  if is_in_peak { baseline.drop_to(signal) }
+  if @is_in_dip {
+    @bridge_dip(edit baseline, reading, lowest, settled_from is not none)
+  }
+
+  // A peak's foot or tail can be level too, but it moves faster than drift.
+  is_steady = not is_in_peak
+    and settled_from is some(first)
+    and is_level(first, reading, 0, @detection.max_drift)
+  if is_steady or (not is_hidden and baseline.height_of(reading.signal) == 0) {
+    @trend = drift_between(@trend_from, reading).clamp(-@detection.max_drift, @detection.max_drift)
+  }
+
+  if settled_from is some(first) {
+    has_stepped_down = max(first.signal, reading.signal) < lowest
+    if is_steady or has_stepped_down {
+      @see(Reading { ..first, signal: min(first.signal, baseline.signal()) })
+    }
+
+    baseline.drop_to(reading.signal)
+  }
+}
+
+// Returns where the solvent would be at `volume`, if it had drifted this fast since it was seen.
+fn Solvent.drifted(self, drift: Int, volume: Volume) -> Signal {
+  proved require volume >= @last_seen.volume and drift.abs() <= @detection.max_drift
+
+  after_drift(@last_seen.signal, drift, volume - @last_seen.volume)
+}
+
+// Returns the lowest signal that's taken for solvent. After a long peak, the most that drift could
+// do would explain away a real dip, so the fall is also limited to twice the one that was seen
+// before.
+fn Solvent.lowest_at(self, volume: Volume) -> Signal {
+  proved require volume >= @last_seen.volume
+
+  possible = @drifted(-@detection.max_drift, volume)
+  likely = @drifted((2 * @trend).clamp(-@detection.max_drift, 0), volume)
+  i32(max(Int(possible), likely - @detection.noise()))
+}
+
+// Keeps the baseline up at the `expected` signal, and ends the dip once it's clear what follows it.
+fn Solvent.bridge_dip(
+  edit self,
+  edit baseline: Baseline,
+  reading: Reading,
+  expected: Signal,
+  has_settled: Bool,
+) {
+  proved require reading.volume >= @last_seen.volume
+
+  baseline.raise_to(expected)
+
+  // The solvent may have risen more than expected. The baseline catches up with that, but only once
+  // it can't hide a small compound by doing so.
+  Reading { volume, signal } = reading
+  ceiling = @drifted(@detection.max_drift, volume)
+  is_solvent = has_settled and Int(signal) - expected <= @detection.threshold
+  is_compound = Int(signal) - ceiling > @detection.threshold
+  if is_solvent or is_compound { baseline.raise_to(min(signal, ceiling)) }
+  if has_settled or is_compound { @is_in_dip = false }
+}
+
+fn Solvent.see(edit self, seen: Reading) {
+  if not is_level(@last_seen, seen, @detection.noise(), @detection.max_drift) { @trend_from = seen }
+  @last_seen = seen
+}
