@@ -12,6 +12,15 @@ SPEC.md is a short brief, so these were decided here.
   at once, and the map shows what was lost or mixed. Pausing wouldn't help, since the detector sees
   nothing new until the pump moves.
 - **Does the blend catch up after a peak?** No. The gradient goes on from where it was held.
+- **Is it a dip, or did the solvent drift while a peak hid it?** The readings can be the same, and
+  then "a dip is harmless" wins over "a run with no dip keeps its peaks". The solvent is expected to
+  go on at its average drift so far, or to fall up to twice as fast. If it falls further than that
+  under a peak, it's a dip until it's level, and a compound that comes before then is measured from
+  the old level, so it's noticed later. With a `max_drift` of 0, noise under the baseline doesn't
+  lower it during a peak either.
+- **What if the signal comes back from a dip above where it was expected?** By more than the
+  threshold, it's collected, since it could be a small compound. If it was solvent that had begun to
+  rise faster, that's a step up.
 
 ## Rules that must always hold
 1. Every microliter that I pump is in exactly one tube or in the waste, and it's the one that was
@@ -24,6 +33,8 @@ SPEC.md is a short brief, so these were decided here.
 5. The solvent blend doesn't change during a peak.
 6. The map tells me which peaks are really in each tube.
 7. A bad report is refused and changes nothing. It never costs me the run.
+8. After a brief dip, solvent that's back at its old level goes to waste, and the gradient moves on.
+9. A dip never costs me a compound that comes after it.
 
 ## Other rules
 - A run starts at a pumped volume of 0 with no rack, and the pump waits for the first reading. What
@@ -34,6 +45,9 @@ SPEC.md is a short brief, so these were decided here.
 - If the baseline steps up, the step is collected as a peak until drift could explain it, so that a
   saturated detector's flat top isn't thrown away. For the same reason, a low, flat peak ends early
   once drift could explain it. A step down is followed as soon as it's level.
+- A dip during a peak, or before it's known to have ended, is collected with that peak. Between
+  peaks it goes to waste. A compound that rises out of a dip is measured from the solvent's old
+  level, or from where it would have got to if it was rising.
 - The blend is held from when a peak is noticed until it's known to have ended, and after `finish`.
 - With no rack, the pump keeps running until a peak reaches the outlet.
 - During a pause for tubes, the outlet stays over the last tube to catch what the pump coasts, even

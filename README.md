@@ -53,6 +53,13 @@ readings have to fit in it. To cut at the very bottom of a valley, the rise of `
 fit as well. A switch that's decided too late is made at once, and the map shows the loss or the
 mixed tube.
 
+A dip below the baseline, such as a solvent front's or a long bubble's, lowers the baseline by no
+more than drift could, and the recovery from it isn't a peak. A bubble that long in the middle of a
+peak splits it, as a valley does. **A dip that stays level for `settle_volume` can't be told from a
+step down.** The baseline follows it, and the recovery is then a step up, which is collected with
+the blend held until drift could explain it. With a `max_drift` of 0, that's never. So make
+`settle_volume` longer than the flat bottom of any dip.
+
 ## What's proved
 Here a peak means one that the library has found so far. Finding them is only tested.
 
@@ -65,13 +72,19 @@ Here a peak means one that the library has found so far. Finding them is only te
 - The pump is only paused for tubes while a peak is at the outlet, and only paused for a reading when
   one is due. After `finish`, the run is finished exactly when no peak is left in the tubing.
 - The ordered blend doesn't change from when a peak is noticed until it's known to have ended.
+- Unless the signal has been level for `settle_volume`, a reading never takes the baseline lower
+  than drift could have since the reading before, or since the solvent's last known level, give or
+  take 1 for rounding. Through a dip that has been recognized, the baseline stays at or above the
+  solvent's level. Recognizing a dip or a level signal, and knowing the solvent's level, are only
+  tested.
 - The map lists, for each tube, every peak that it got any of, and no other.
 - A refused report changes nothing, and no report can make the library panic. It can still run out
   of memory.
 
 ## What's only tested
-- Removing spikes, following the baseline, and finding peaks and valleys. The tests use worked
-  examples, and made-up chromatograms with noise, drift and bubbles. None is from a real instrument.
+- Removing spikes, following the baseline, and finding peaks, valleys and dips. The tests use worked
+  examples, and made-up chromatograms with noise, drift, bubbles and dips. None is from a real
+  instrument.
 - The blend along the gradient, and the count of tubes left.
 - The map's volume for each peak, which is compared with a record of every microliter.
 - Calls from C, including a run of 200 liters and 100,000 peaks with a pump that overruns.
