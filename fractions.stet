@@ -60,19 +60,10 @@ pub type Director {
   claim @gradient_volume <= @collector.pumped
   claim if @detector.last_read_at is some(last) { last <= @collector.pumped }
   claim if @collector.rack is some(rack) { rack.capacity > @settings.plumbing.overrun_volume }
-  claim every method { @settings == old @settings }
-  claim every method except [load_rack, remove_rack] { @collector.rack == old @collector.rack }
-  // Only pumping changes the record of where the liquid went.
-  claim every method except [report_volume] {
-    @collector.tubes == old @collector.tubes and @collector.waste == old @collector.waste
-  }
-  // **Steady blend.** No report changes the blend if it finds the detector in a peak, or leaves it
-  // in one.
-  claim every pub method {
-    if old @detector.is_in_peak() or @detector.is_in_peak() {
-      @order().blend == (old self).order().blend
-    }
-  }
+
+// Each report claims what it leaves alone, and the rules that all reports keep. A `claim every
+// method` would be shorter, but the C header lists one as not proved even when it is. So it's
+// test/header.sh that makes sure that no report goes without them.
 
 export fn Director.new(settings: Settings, gradient: [GradientPoint]) -> Director
     fails BadGradient {
@@ -87,6 +78,14 @@ export fn Director.new(settings: Settings, gradient: [GradientPoint]) -> Directo
 export fn Director.report_volume(edit self, pumped: Int) fails Refusal {
   claim fails == not (old @collector.pumped <= pumped <= max_volume)
   claim if fails { identical(self, old self) }
+  claim identical(self, Director {
+    ..old self,
+    collector: @collector,
+    gradient_volume: @gradient_volume,
+  })
+
+  claim @collector.rack == old @collector.rack
+  claim @keeps_blend_steady(old self)
 
   // **Accounting.** The new liquid is added to the outlet that was ordered, and to no other.
   spec order = (old self).order()
@@ -120,6 +119,9 @@ export fn Director.report_volume(edit self, pumped: Int) fails Refusal {
 
 // Reports the detector's signal at the last reported volume. Only the first one there counts.
 export fn Director.report_reading(edit self, signal: Signal) {
+  claim identical(self, Director { ..old self, detector: @detector })
+  claim @keeps_blend_steady(old self)
+
   @detector.push(Reading { volume: @collector.pumped, signal })
 }
 
@@ -127,6 +129,9 @@ export fn Director.report_reading(edit self, signal: Signal) {
 // `capacity` microliters. If the `id` has been here before, the tubes that were used stay used.
 export fn Director.load_rack(edit self, id: Int, tube_count: Int, capacity: Int) fails Refusal {
   claim if fails { identical(self, old self) }
+  claim identical(self, Director { ..old self, collector: @collector })
+  claim @collector.tubes == old @collector.tubes and @collector.waste == old @collector.waste
+  claim @keeps_blend_steady(old self)
   claim if succeeds {
     @collector.rack is some(rack)
       and rack.id == id
@@ -147,13 +152,21 @@ export fn Director.load_rack(edit self, id: Int, tube_count: Int, capacity: Int)
 // Reports that there's no rack under the outlet.
 export fn Director.remove_rack(edit self) {
   claim @collector.rack is none
+  claim identical(self, Director { ..old self, collector: @collector })
+  claim @collector.tubes == old @collector.tubes and @collector.waste == old @collector.waste
+  claim @keeps_blend_steady(old self)
 
   @collector.remove_rack()
 }
 
 // Ends the run with the liquid that has passed the detector so far. Keep following the orders until
 // one says `finished`, since part of a peak may still be in the tubing.
-export fn Director.finish(edit self) { @detector.stop(@collector.pumped) }
+export fn Director.finish(edit self) {
+  claim identical(self, Director { ..old self, detector: @detector })
+  claim @keeps_blend_steady(old self)
+
+  @detector.stop(@collector.pumped)
+}
 
 // Returns what the hardware has to do now. Any report can change it.
 export fn Director.order(self) -> Order {
@@ -249,6 +262,14 @@ export fn Director.baseline(self) -> Signal? { @detector.baseline() }
 // Returns whether the microliter that leaves the outlet at the pumped volume `at` is of this peak.
 spec fn Director.is_at_outlet(self, peak: Peak, at: Int) -> Bool {
   peak.includes(at - @settings.plumbing.tubing_volume)
+}
+
+// **Steady blend.** No report changes the blend if it finds the detector in a peak, or leaves it in
+// one.
+spec fn Director.keeps_blend_steady(self, before: Director) -> Bool {
+  if before.detector.is_in_peak() or @detector.is_in_peak() {
+    @order().blend == before.order().blend
+  }
 }
 
 // The hold follows the detector and not the outlet, since the blend can't affect liquid that has
