@@ -4,7 +4,7 @@
 import ./src/collector { Collector, Outlet, Rack }
 import ./src/detector { Detector }
 import ./src/gradient { BadGradient, Blend, Gradient, GradientPoint }
-import ./src/peaks { Detection, Peak }
+import ./src/peaks { Detection, Peak, are_kept }
 import ./src/routing { Plumbing, Route, route }
 import ./src/spikes { SpikeWidth }
 import ./src/tube_map { TubeMap, tube_map }
@@ -86,6 +86,7 @@ export fn Director.report_volume(edit self, pumped: Int) fails Refusal {
 
   claim @collector.rack == old @collector.rack
   claim @keeps_blend_steady(old self)
+  claim @keeps_peaks(old self)
 
   // **Accounting.** The new liquid is added to the outlet that was ordered, and to no other.
   spec order = (old self).order()
@@ -121,6 +122,7 @@ export fn Director.report_volume(edit self, pumped: Int) fails Refusal {
 export fn Director.report_reading(edit self, signal: Signal) {
   claim identical(self, Director { ..old self, detector: @detector })
   claim @keeps_blend_steady(old self)
+  claim @keeps_peaks(old self)
 
   @detector.push(Reading { volume: @collector.pumped, signal })
 }
@@ -132,6 +134,7 @@ export fn Director.load_rack(edit self, id: Int, tube_count: Int, capacity: Int)
   claim identical(self, Director { ..old self, collector: @collector })
   claim @collector.tubes == old @collector.tubes and @collector.waste == old @collector.waste
   claim @keeps_blend_steady(old self)
+  claim @keeps_peaks(old self)
   claim if succeeds {
     @collector.rack is some(rack)
       and rack.id == id
@@ -155,6 +158,7 @@ export fn Director.remove_rack(edit self) {
   claim identical(self, Director { ..old self, collector: @collector })
   claim @collector.tubes == old @collector.tubes and @collector.waste == old @collector.waste
   claim @keeps_blend_steady(old self)
+  claim @keeps_peaks(old self)
 
   @collector.remove_rack()
 }
@@ -164,6 +168,7 @@ export fn Director.remove_rack(edit self) {
 export fn Director.finish(edit self) {
   claim identical(self, Director { ..old self, detector: @detector })
   claim @keeps_blend_steady(old self)
+  claim @keeps_peaks(old self)
 
   @detector.stop(@collector.pumped)
 }
@@ -270,6 +275,11 @@ spec fn Director.keeps_blend_steady(self, before: Director) -> Bool {
   if before.detector.is_in_peak() or @detector.is_in_peak() {
     @order().blend == before.order().blend
   }
+}
+
+// **Peaks are kept.** A peak that has been found stays found, and never changes once it has ended.
+spec fn Director.keeps_peaks(self, before: Director) -> Bool {
+  are_kept(before.detector.peaks(), @detector.peaks())
 }
 
 // The hold follows the detector and not the outlet, since the blend can't affect liquid that has

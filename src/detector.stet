@@ -1,6 +1,6 @@
 // Turns the detector's raw readings into peaks.
 
-import ./peaks { Detection, Peak, PeakFinder, are_in_order }
+import ./peaks { Detection, Peak, PeakFinder, are_in_order, are_kept }
 import ./spikes { SpikeFilter, SpikeWidth }
 import ./units { Reading, Signal, Volume }
 
@@ -23,6 +23,7 @@ pub type Detector {
       and finder.latest <= last
       and every i in @filter.width..@filter.window.size { finder.latest < @filter.window[i].volume }
   }
+  claim every pub method { are_kept((old self).peaks(), @peaks()) }
 
 pub fn Detector.new(detection: Detection, spike_width: SpikeWidth) -> Detector {
   Detector { detection, filter: SpikeFilter.new(spike_width) }

@@ -44,6 +44,23 @@ pub spec fn are_in_order(peaks: [Peak]) -> Bool {
   }
 }
 
+// Each of the `earlier` peaks is still in its place. One that had ended is unchanged. An open one
+// has the same start, its top has only moved on and up, and it can't have ended before that top.
+pub spec fn are_kept(earlier: [Peak], later: [Peak]) -> Bool {
+  earlier.size <= later.size and every index, was in earlier {
+    now = later[index]
+    if was.end is none {
+      now.start == was.start
+        and now.overlaps_previous == was.overlaps_previous
+        and (now.top == was.top
+          or (now.top.volume > was.top.volume and now.top.signal > was.top.signal))
+        and not now.is_before(now.top.volume - 1)
+    } else {
+      now == was
+    }
+  }
+}
+
 // The lowest signal since a peak's top, and the first and last readings that had it.
 type Valley { signal: Signal, from: Volume, to: Volume }
 
@@ -69,6 +86,7 @@ pub type PeakFinder {
       and peak.end is none
       and peak.top.volume < valley.from <= valley.to <= @latest
   }
+  claim every pub method { are_kept(old @peaks, @peaks) }
 
 // The first reading is taken to be of solvent alone.
 pub fn PeakFinder.new(detection: Detection, first: Reading) -> PeakFinder {
