@@ -68,6 +68,13 @@ pub type Director {
 export fn Director.new(settings: Settings, gradient: [GradientPoint]) -> Director
     fails BadGradient {
   claim if succeeds { result.settings == settings and result.collector.pumped == 0 }
+  claim if succeeds {
+    result.collector.rack is none and result.detector.peaks().is_empty()
+  }
+
+  claim if succeeds {
+    result.detector.last_read_at is none and not result.detector.is_stopped
+  }
 
   detector = Detector.new(settings.detection, settings.spike_width)
   Director { settings, gradient: Gradient.new(gradient), detector, collector: Collector.new() }
@@ -124,6 +131,15 @@ export fn Director.report_reading(edit self, signal: Signal) {
   claim @keeps_blend_steady(old self)
   claim @keeps_peaks(old self)
 
+  // The reading is noted at the pumped volume, and doesn't end the run. Once the run has been
+  // ended, or there's a reading at this volume, it changes nothing.
+  spec counts = not old @detector.is_stopped and old @detector.last_read_at != old @collector.pumped
+  claim if counts {
+    @detector.last_read_at == @collector.pumped and not @detector.is_stopped
+  } else {
+    identical(self, old self)
+  }
+
   @detector.push(Reading { volume: @collector.pumped, signal })
 }
 
@@ -170,6 +186,12 @@ export fn Director.finish(edit self) {
   claim @keeps_blend_steady(old self)
   claim @keeps_peaks(old self)
 
+  // An open peak is cut off at the pumped volume, so all of it that's in the tubing is collected.
+  claim @detector.is_stopped
+  claim @detector.peaks() == (old @detector).peaks().map(peak => {
+    if peak.end is none { Peak { ..peak, end: @collector.pumped } } else { peak }
+  })
+
   @detector.stop(@collector.pumped)
 }
 
@@ -201,6 +223,18 @@ export fn Director.order(self) -> Order {
     @collector.rack is some(rack)
       and place.rack == rack.id
       and 1 <= place.position <= rack.tube_count
+  }
+
+  // **No blind pumping.** The pump is never told to run before the first reading, or further than
+  // `max_unread_volume` past the last. After `finish`, it only runs to flush out a peak.
+  claim if result.pump is :run and not @detector.is_stopped {
+    @detector.last_read_at is some(last) and result.until <= last + @settings.max_unread_volume
+  }
+
+  claim if result.pump is :run and @detector.is_stopped {
+    any peak in peaks {
+      peak.end is some(end) and result.until <= end + @settings.plumbing.tubing_volume
+    }
   }
 
   // The pump is never paused without a reason.
