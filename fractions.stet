@@ -84,6 +84,8 @@ export fn Director.new(settings: Settings, gradient: [GradientPoint]) -> Directo
 // the outlet of the standing order, so report this first whenever the pump has moved.
 export fn Director.report_volume(edit self, pumped: Int) fails Refusal {
   claim fails == not (old @collector.pumped <= pumped <= max_volume)
+  claim (fails :volume_went_back) == (pumped < old @collector.pumped)
+  claim (fails :volume_too_large) == (pumped > max_volume)
   claim if fails { identical(self, old self) }
   claim identical(self, Director {
     ..old self,
@@ -158,10 +160,19 @@ export fn Director.load_rack(edit self, id: Int, tube_count: Int, capacity: Int)
       and rack.capacity == capacity
   }
 
-  // A usable rack that hasn't been here before is always accepted.
-  spec is_usable =
-    tube_count >= 1 and (old @settings).plumbing.overrun_volume < capacity <= max_volume
-  claim if is_usable and every tube in old @collector.tubes { tube.place.rack != id } { succeeds }
+  // A usable rack is accepted, unless it has been here before and no longer has one of the tubes
+  // that were filled then, at the same size.
+  spec is_usable = tube_count >= 1 and capacity > (old @settings).plumbing.overrun_volume
+  spec has_its_tubes = every tube in old @collector.tubes {
+    if tube.place.rack == id {
+      tube.place.position <= tube_count and tube.capacity == capacity
+    }
+  }
+
+  claim succeeds == (is_usable and capacity <= max_volume and has_its_tubes)
+  claim (fails :unusable_rack) == not is_usable
+  claim (fails :volume_too_large) == (is_usable and capacity > max_volume)
+  claim (fails :rack_differs) == (is_usable and capacity <= max_volume and not has_its_tubes)
 
   if tube_count < 1 or capacity <= @settings.plumbing.overrun_volume { fail :unusable_rack }
   rack = Rack { id, tube_count, capacity: PositiveVolume.of(capacity) else fail :volume_too_large }
@@ -223,6 +234,12 @@ export fn Director.order(self) -> Order {
     @collector.rack is some(rack)
       and place.rack == rack.id
       and 1 <= place.position <= rack.tube_count
+  }
+
+  // The tubes that are left are all of the rack's that haven't had any liquid.
+  claim result.tubes_left == match @collector.rack {
+    some(rack) => rack.tube_count - @collector.tubes.count(tube => tube.place.rack == rack.id)
+    none => 0
   }
 
   // **No blind pumping.** The pump is never told to run before the first reading, or further than

@@ -41,6 +41,11 @@ pub type Collector {
     }
   }
   claim every tube in @tubes { tube.place.position >= 1 }
+  // A rack's tubes are used in order from position 1, and none is skipped.
+  claim every index, tube in @tubes {
+    tube.place.position == used_in(@tubes[..index], tube.place.rack) + 1
+  }
+  claim if @rack is some(rack) { @last_position == used_in(@tubes, rack.id) }
   claim if @rack is some(rack) {
     0 <= @last_position <= rack.tube_count and every tube in @tubes {
       if tube.place.rack == rack.id {
@@ -48,6 +53,8 @@ pub type Collector {
       }
     }
   }
+
+spec fn used_in(tubes: [Tube], rack: Int) -> Int { tubes.count(tube => tube.place.rack == rack) }
 
 pub spec fn Collector.volume_in(self, outlet: Outlet) -> Int {
   match outlet {
@@ -66,7 +73,13 @@ pub fn Collector.new() -> Collector { Collector {} }
 // returns false if it no longer has that tube.
 pub fn Collector.load_rack(edit self, rack: Rack) -> Bool {
   proved require rack.tube_count >= 1
-  claim if not result { identical(self, old self) }
+  claim result == every tube in @tubes {
+    if tube.place.rack == rack.id {
+      tube.place.position <= rack.tube_count and tube.capacity == rack.capacity
+    }
+  }
+
+  claim if result { @rack == rack } else { identical(self, old self) }
   claim @pumped == old @pumped and @tubes == old @tubes
 
   var last_position = 0
