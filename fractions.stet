@@ -3,7 +3,7 @@
 
 import ./src/collector { Collector, Outlet, Rack }
 import ./src/detector { Detector }
-import ./src/gradient { BadGradient, Blend, Gradient, GradientPoint }
+import ./src/gradient { BadGradient, Blend, Gradient, GradientPoint, are_sorted }
 import ./src/peaks { Detection, Peak, are_kept }
 import ./src/routing { Plumbing, Route, route }
 import ./src/spikes { SpikeWidth }
@@ -67,11 +67,16 @@ pub type Director {
 
 export fn Director.new(settings: Settings, gradient: [GradientPoint]) -> Director
     fails BadGradient {
-  claim if succeeds { result.settings == settings and result.collector.pumped == 0 }
+  claim succeeds == (gradient.size > 0 and are_sorted(gradient))
   claim if succeeds {
-    result.collector.rack is none and result.detector.peaks().is_empty()
+    result.settings == settings and result.gradient.points == gradient
   }
 
+  claim if succeeds {
+    result.collector.pumped == 0 and result.collector.rack is none
+  }
+
+  claim if succeeds { result.detector.peaks().is_empty() }
   claim if succeeds {
     result.detector.last_read_at is none and not result.detector.is_stopped
   }
@@ -213,6 +218,10 @@ export fn Director.order(self) -> Order {
 
   claim (result.pump is :run) == (result.until > pumped)
   claim result.is_blend_held == (@detector.is_in_peak() or @detector.is_stopped)
+
+  // The blend is the gradient's, as far as that has got.
+  claim result.gradient_volume == @gradient_volume
+  claim @gradient.passes_through(result.gradient_volume, result.blend)
 
   // **Offset.** A microliter is ordered into a tube exactly when it was part of a peak as it passed
   // the detector, one tubing volume earlier.

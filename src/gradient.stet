@@ -11,10 +11,38 @@ pub data GradientPoint { volume: Volume, blend: Blend }
 
 pub type BadGradient = empty | out_of_order
 
-pub type Gradient { points: List<GradientPoint> }
-  claim @points.size > 0
+pub type Gradient { pub readonly points: List<GradientPoint> }
+  claim @points.size > 0 and are_sorted(@points)
+
+pub spec fn are_sorted(points: [GradientPoint]) -> Bool {
+  every j in 0..points.size {
+    every i in 0..j { points[i].volume <= points[j].volume }
+  }
+}
+
+// Returns whether `blend` is the gradient's at `volume`. Between two points it's on the line from
+// one to the other, rounded toward the first.
+pub spec fn Gradient.passes_through(self, volume: Int, blend: Int) -> Bool {
+  (first, last) = (@points[0], @points[@points.size - 1])
+  if volume < first.volume { return blend == first.blend }
+  if volume >= last.volume { return blend == last.blend }
+
+  any index in 1..@points.size {
+    (from, to) = (@points[index - 1], @points[index])
+    span = to.volume - from.volume
+    moved = (blend - from.blend).abs()
+    from.volume <= volume < to.volume
+      and min(from.blend, to.blend) <= blend <= max(from.blend, to.blend)
+      and moved * span
+        <= (to.blend - from.blend).abs() * (volume - from.volume)
+        < (moved + 1) * span
+  }
+}
 
 pub fn Gradient.new(points: [GradientPoint]) -> Gradient fails BadGradient {
+  claim succeeds == (points.size > 0 and are_sorted(points))
+  claim if succeeds { result.points == points }
+
   if points.is_empty() { fail :empty }
   if not points.map(point => point.volume).is_sorted() { fail :out_of_order }
   Gradient { points }
@@ -22,6 +50,8 @@ pub fn Gradient.new(points: [GradientPoint]) -> Gradient fails BadGradient {
 
 // Before the first point and after the last, the blend is that point's.
 pub fn Gradient.blend_at(self, volume: Volume) -> Blend {
+  claim @passes_through(volume, result)
+
   next = @points.partition_point(point => point.volume <= volume)
   if next == 0 { return @points[0].blend }
 
