@@ -7,7 +7,7 @@ import ./src/gradient { BadGradient, Blend, Gradient, GradientPoint, are_sorted 
 import ./src/peaks { Detection, Peak, are_kept }
 import ./src/routing { Plumbing, Route, route }
 import ./src/spikes { SpikeWidth }
-import ./src/tube_map { TubeMap, tube_map }
+import ./src/tube_map { TubeMap, microliters_of, tube_map }
 import ./src/units { PositiveVolume, Reading, Signal, Volume, max_volume }
 
 // A panic would lose the record of what's in the tubes.
@@ -316,6 +316,30 @@ export fn Director.map(self) -> TubeMap {
       0 <= share.peak < peaks.size
         and any at in mapped.tube.from..mapped.tube.to { @is_at_outlet(peaks[share.peak], at) }
     }
+  }
+
+  // **True volumes.** A tube lists a peak once, with as many microliters as it got of it. A peak's
+  // `collected` is what all of the tubes got, and `wasted` is the rest of what has left the outlet.
+  spec delay = @settings.plumbing.tubing_volume
+  claim every mapped in result.tubes {
+    every index in 1..mapped.shares.size {
+      mapped.shares[index - 1].peak < mapped.shares[index].peak
+    }
+  }
+
+  claim every mapped in result.tubes {
+    every share in mapped.shares {
+      share.volume == microliters_of(peaks[share.peak], mapped.tube.from, mapped.tube.to, delay)
+    }
+  }
+
+  claim every found in result.peaks {
+    found.collected
+      == @collector.tubes.sum(tube => microliters_of(found.peak, tube.from, tube.to, delay))
+  }
+
+  claim every found in result.peaks {
+    found.collected + found.wasted == microliters_of(found.peak, 0, result.pumped, delay)
   }
 
   tube_map(@collector, @detector.peaks(), @settings.plumbing.tubing_volume)

@@ -18,6 +18,11 @@ pub data MappedPeak { peak: Peak, collected: Int, wasted: Int }
 // The tubes are in the order that they were filled, and the peaks in the order that they came.
 pub data TubeMap { pumped: Volume, waste: Volume, tubes: List<MappedTube>, peaks: List<MappedPeak> }
 
+// Counts the microliters of a peak that leave the outlet between two pumped volumes.
+pub spec fn microliters_of(peak: Peak, from: Int, to: Int, delay: Int) -> Int {
+  range_list(from, to).count(at => peak.includes(at - delay))
+}
+
 pub fn tube_map(collector: Collector, peaks: [Peak], delay: Volume) -> TubeMap {
   proved require are_in_order(peaks)
 
@@ -50,6 +55,12 @@ fn shares_in(tube: Tube, peaks: [Peak], delay: Volume) -> List<Share> {
     }
   }
 
+  claim every share in result {
+    share.volume == microliters_of(peaks[share.peak], tube.from, tube.to, delay)
+  }
+
+  claim every index in 1..result.size { result[index - 1].peak < result[index].peak }
+
   (from, to) = (tube.from - delay, tube.to - delay)
   first = peaks.partition_point(peak => peak.is_before(from))
   past_last = peaks.partition_point(peak => peak.start < to)
@@ -64,11 +75,18 @@ fn shares_in(tube: Tube, peaks: [Peak], delay: Volume) -> List<Share> {
 }
 
 fn map_peak(peak: Peak, collector: Collector, delay: Volume) -> MappedPeak {
+  claim result.peak == peak
+  claim result.collected
+    == collector.tubes.sum(tube => microliters_of(peak, tube.from, tube.to, delay))
+  claim result.collected + result.wasted == microliters_of(peak, 0, collector.pumped, delay)
+
   tubes = collector.tubes
   first = tubes.partition_point(tube => tube.to <= peak.start + delay)
   var collected = 0
   for index in first..tubes.size {
     invariant 0 <= collected <= if index == 0 { 0 } else { tubes[index - 1].to }
+    invariant collected
+      == tubes[..index].sum(tube => microliters_of(peak, tube.from, tube.to, delay))
 
     tube = tubes[index]
     if peak.is_before(tube.from - delay) { break }
@@ -81,6 +99,22 @@ fn map_peak(peak: Peak, collector: Collector, delay: Volume) -> MappedPeak {
 
 // Returns how much of a peak left the outlet between two pumped volumes.
 fn volume_between(from: Volume, to: Volume, peak: Peak, delay: Volume) -> Int {
+  claim result == microliters_of(peak, from, to, delay)
+
+  proof count_is_overlap(peak, from, to, delay)
   last = if peak.end is some(end) { min(to, end + delay) } else { to }
   max(last - max(from, peak.start + delay), 0)
+}
+
+// A peak's microliters are all in a row, so counting them one by one gives the size of an overlap.
+proof fn count_is_overlap(peak: Peak, from: Int, to: Int, delay: Int) {
+  decreases to - from
+
+  spec last = if peak.end is some(end) { min(to, end + delay) } else { to }
+  claim microliters_of(peak, from, to, delay) == max(last - max(from, peak.start + delay), 0)
+
+  if from < to {
+    count_is_overlap(peak, from, to - 1, delay)
+    prove range_list(from, to) == range_list(from, to - 1) + [to - 1]
+  }
 }
