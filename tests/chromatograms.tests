@@ -19,11 +19,14 @@ const settings = Settings {
   max_unread_volume: reading_interval,
 }
 
-// A compound that passes the detector in a bell curve.
-type Compound { center: Int, width: Int, height: Int }
+// A compound that passes the detector in a bell curve. If it has a `tail`, its back falls no faster
+// than by a factor of e in that many microliters.
+type Compound { center: Int, width: Int, height: Int, tail: Int? = none }
 
 fn Compound.signal_at(self, volume: Int) -> F64 {
-  F64(@height) * (-0.5 * (F64(volume - @center) / F64(@width)).powi(2)).exp()
+  widths = F64(volume - @center) / F64(@width)
+  bell_widths = if @tail is some(tail) { min(widths, F64(@width) / F64(tail)) } else { widths }
+  F64(@height) * (bell_widths * (0.5 * bell_widths - widths)).exp()
 }
 
 // Returns how much left the outlet between two pumped volumes.
@@ -44,9 +47,20 @@ fn Compound.amount_in_peak(self, map: TubeMap, peak: Int) -> F64 {
   amount
 }
 
-// The racks are small, so they often run out in the middle of a peak. A dip is a bell curve with a
-// negative height.
-fn purify(mixture: [Compound], edit rng: random.Rng, dips: [Compound] = []) -> TubeMap {
+// What else shapes the detector's signal, beside noise, drift and bubbles.
+type Conditions {
+  // A dip is a bell curve with a negative height.
+  dips: List<Compound> = [],
+  // The detector saturates here.
+  full_scale: Int = 1_000_000,
+}
+
+// The racks are small, so they often run out in the middle of a peak.
+fn purify(
+  mixture: [Compound],
+  edit rng: random.Rng,
+  conditions: Conditions = Conditions {},
+) -> TubeMap {
   var director = Director.new(settings, [GradientPoint { volume: 0, blend: 0 }])
   var pumped = 0, racks = 0
   (drift, bubble_interval) = (rng.below(61) - 30, reading_interval * (20 + rng.below(100)))
@@ -67,8 +81,9 @@ fn purify(mixture: [Compound], edit rng: random.Rng, dips: [Compound] = []) -> T
       :pause_for_reading => {
         var signal = F64(drift * pumped / 1000 + rng.below(21) - 10)
         for compound in mixture { signal += compound.signal_at(pumped) }
-        for dip in dips { signal += dip.signal_at(pumped) }
+        for dip in conditions.dips { signal += dip.signal_at(pumped) }
         if pumped % bubble_interval == 0 { signal += F64(rng.below(20_000) - 10_000) }
+        signal = min(signal, F64(conditions.full_scale))
         director.report_reading(i32(signal.to_int() else panic("the signal isn't finite")))
       }
     }
@@ -118,6 +133,94 @@ test "compounds that overlap are split at their valleys" (seed: u32) {
   expect map.peaks.map(found => found.peak.overlaps_previous) == [false, true, true]
 }
 
+fn tailing(center: Int, edit rng: random.Rng) -> Compound {
+  width = 200 + rng.below(200)
+  Compound { center, width, height: 2000 + rng.below(50_000), tail: width + rng.below(500) }
+}
+
+// A tail counts as level once it falls by no more than this in the settling volume: half of the
+// threshold, the noise's range, the drift that's allowed, and the solvent's own drift against it.
+// What's left by then is at most 6% of the lowest and longest of these compounds.
+const level_fall = 25.0 + 20.0 + 12.0 + 12.0
+
+fn expect_tails_collected(seed: u32) {
+  var rng = random.new(seed)
+  mixture = [3000, 12_000, 21_000].map(center => tailing(center, edit rng))
+
+  map = purify(mixture, edit rng)
+  expect_separated(mixture, map, 0.94)
+  expect map.peaks.all(found => not found.peak.overlaps_previous and found.wasted == 0)
+  for index, compound in mixture {
+    end = map.peaks[index].peak.end else panic("the run has ended")
+    expect compound.signal_at(end) - compound.signal_at(end + 400) <= level_fall
+    expect compound.amount_in_peak(map, index) >= 0.99 * compound.amount(0, end + tubing_volume)
+
+    // The peak doesn't go on long after the tail is lost in the noise.
+    expect compound.signal_at(end - 1000) > 1.0
+  }
+}
+
+test "a tailing compound is one peak, which goes on until its tail is level" (seed: u32) {
+  expect_tails_collected(seed)
+}
+
+test "and so it is when the tail is so low that its last few percent pass for drift" {
+  expect_tails_collected(each(16, 1268))
+}
+
+fn expect_split_from_tail(seed: u32) {
+  var rng = random.new(seed)
+  large = Compound { center: 5000, width: 300, height: 20_000 + rng.below(30_000), tail: 800 }
+  small = Compound { center: 9000 + rng.below(1000), width: 200, height: 1500 + rng.below(1500) }
+
+  map = purify([large, small], edit rng)
+  [first, second] = map.peaks.map(found => found.peak) else panic("expected two peaks")
+  for index, compound in [large, small] {
+    expect compound.amount_in_peak(map, index) >= 0.98 * compound.amount(0, run_volume)
+  }
+
+  // They overlap, unless the small one's foot has made the tail level first.
+  end = first.end else panic("the run has ended")
+  fall = [large, small].map(compound => compound.signal_at(end) - compound.signal_at(end + 400))
+  expect if second.overlaps_previous {
+    second.start == end
+  } else {
+    (fall[0] + fall[1]).abs() <= level_fall
+  }
+}
+
+test "a small compound on a large one's tail is split from it" (seed: u32) {
+  expect_split_from_tail(seed)
+}
+
+test "and so it is when the valley's floor is level" { expect_split_from_tail(51_205) }
+
+test "a compound that saturates the detector is one peak, flat top and all" (seed: u32) {
+  var rng = random.new(seed)
+  mixture = [4000, 13_000, 22_000].map(center => {
+    width = 200 + rng.below(400)
+    Compound { center, width, height: 5000 + rng.below(500_000), tail: 1 + rng.below(width) }
+  })
+
+  map = purify(mixture, edit rng, Conditions { full_scale: 2500 })
+  expect_separated(mixture, map, 0.99)
+  expect map.peaks.all(found => found.peak.top.signal == 2500 and found.wasted == 0)
+  expect map.peaks.all(found => not found.peak.overlaps_previous)
+}
+
+test "saturated peaks are split only if their valley is on the scale" (seed: u32) {
+  var rng = random.new(seed)
+  (full_scale, peak_count) = each((8000, 2), (2500, 1))
+  mixture = [8000, 10_000].map(center => Compound { center, width: 400, height: 50_000 })
+
+  map = purify(mixture, edit rng, Conditions { full_scale })
+  expect map.peaks.size == peak_count
+  for index, compound in mixture {
+    peak = min(index, peak_count - 1)
+    expect compound.amount_in_peak(map, peak) >= 0.98 * compound.amount(0, run_volume)
+  }
+}
+
 fn expect_separated_despite_dips(seed: u32) {
   var rng = random.new(seed)
   mixture = [6000, 14_000, 22_000].map(center => {
@@ -129,7 +232,7 @@ fn expect_separated_despite_dips(seed: u32) {
     Compound { center: compound.center + offset, width: 150, height: -1000 - rng.below(5000) }
   })
 
-  map = purify(mixture, edit rng, dips)
+  map = purify(mixture, edit rng, Conditions { dips })
   expect_separated(mixture, map, 0.98)
   expect map.waste > run_volume / 2
 }
