@@ -79,7 +79,8 @@ pub fn Solvent.move_baseline(edit self, edit baseline: Baseline, sample: Sample)
   signal = if is_hidden { max(reading.signal, lowest) } else { reading.signal }
   baseline.follow(signal, distance, @detection.max_drift)
   if is_in_peak { baseline.drop_to(signal) }
-  if @is_in_dip {
+  was_in_dip = @is_in_dip
+  if was_in_dip {
     @bridge_dip(edit baseline, reading, lowest, settled_from is not none)
   }
 
@@ -94,7 +95,9 @@ pub fn Solvent.move_baseline(edit self, edit baseline: Baseline, sample: Sample)
   if settled_from is some(first) {
     has_stepped_down = max(first.signal, reading.signal) < lowest
     if is_steady or has_stepped_down {
-      @see(Reading { ..first, signal: min(first.signal, baseline.signal()) })
+      // A stretch that ends a dip may have begun on the last of the recovery, below the solvent.
+      seen = if was_in_dip and reading.signal > first.signal { reading } else { first }
+      @see(Reading { ..seen, signal: min(seen.signal, baseline.signal()) })
     }
 
     baseline.drop_to(reading.signal)

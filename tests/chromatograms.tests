@@ -53,6 +53,8 @@ type Conditions {
   dips: List<Compound> = [],
   // The detector saturates here.
   full_scale: Int = 1_000_000,
+  // The solvent's change of signal in a milliliter. It's drawn at random unless this is set.
+  drift: Int? = none,
 }
 
 // The racks are small, so they often run out in the middle of a peak.
@@ -63,7 +65,8 @@ fn purify(
 ) -> TubeMap {
   var director = Director.new(settings, [GradientPoint { volume: 0, blend: 0 }])
   var pumped = 0, racks = 0
-  (drift, bubble_interval) = (rng.below(61) - 30, reading_interval * (20 + rng.below(100)))
+  drift = conditions.drift else (rng.below(61) - 30)
+  bubble_interval = reading_interval * (20 + rng.below(100))
 
   loop {
     if pumped >= run_volume { director.finish() }
@@ -221,7 +224,7 @@ test "saturated peaks are split only if their valley is on the scale" (seed: u32
   }
 }
 
-fn expect_separated_despite_dips(seed: u32) {
+fn expect_separated_despite_dips(seed: u32, conditions: Conditions = Conditions {}) {
   var rng = random.new(seed)
   mixture = [6000, 14_000, 22_000].map(center => {
     Compound { center, width: 200 + rng.below(200), height: 2000 + rng.below(50_000) }
@@ -232,7 +235,7 @@ fn expect_separated_despite_dips(seed: u32) {
     Compound { center: compound.center + offset, width: 150, height: -1000 - rng.below(5000) }
   })
 
-  map = purify(mixture, edit rng, Conditions { dips })
+  map = purify(mixture, edit rng, Conditions { ..conditions, dips })
   expect_separated(mixture, map, 0.98)
   expect map.waste > run_volume / 2
 }
@@ -243,4 +246,13 @@ test "a dip before or after each compound makes no difference" (seed: u32) {
 
 test "nor does it when the solvent rises about as fast as it may" {
   expect_separated_despite_dips(each(229_519_650, 229_521_942))
+}
+
+// The baseline lags behind such a solvent, and few of the drawn runs have one.
+test "nor in many runs at the very limit of drift" {
+  expect_separated_despite_dips(u32(each(0..150)), Conditions { drift: each(30, -30) })
+}
+
+test "the last of one dip's recovery isn't taken for a step, which would spoil the next dip" {
+  expect_separated_despite_dips(244_111_538)
 }
