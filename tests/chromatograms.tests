@@ -19,6 +19,11 @@ const settings = Settings {
   max_unread_volume: reading_interval,
 }
 
+const ramp: List<GradientPoint> = [
+  GradientPoint { volume: 0, blend: 0 },
+  GradientPoint { volume: run_volume, blend: 10_000 },
+]
+
 // A compound that passes the detector in a bell curve. If it has a `tail`, its back falls no faster
 // than by a factor of e in that many microliters.
 type Compound { center: Int, width: Int, height: Int, tail: Int? = none }
@@ -55,6 +60,18 @@ type Conditions {
   full_scale: Int = 1_000_000,
   // The solvent's change of signal in a milliliter. It's drawn at random unless this is set.
   drift: Int? = none,
+  // If this is set, the solvent doesn't drift by itself. Its signal follows the blend that was
+  // ordered this many microliters earlier, and so it stands still for as long as each hold lasts.
+  dwell_volume: Int? = none,
+}
+
+// Returns the solvent's signal at the latest reading, given the blend that was ordered at each.
+// Either way it changes by `drift` in a milliliter while the gradient is moving.
+fn Conditions.solvent(self, drift: Int, blends: [Int]) -> Int {
+  latest = blends.size - 1
+  dwell_volume = @dwell_volume else return drift * latest * reading_interval / 1000
+  blend = blends[max(0, latest - dwell_volume / reading_interval)]
+  drift * blend * run_volume / 10_000 / 1000
 }
 
 // The racks are small, so they often run out in the middle of a peak.
@@ -63,8 +80,8 @@ fn purify(
   edit rng: random.Rng,
   conditions: Conditions = Conditions {},
 ) -> TubeMap {
-  var director = Director.new(settings, [GradientPoint { volume: 0, blend: 0 }])
-  var pumped = 0, racks = 0
+  var director = Director.new(settings, ramp)
+  var pumped = 0, racks = 0, blends = List<Int>()
   drift = conditions.drift else (rng.below(61) - 30)
   bubble_interval = reading_interval * (20 + rng.below(100))
 
@@ -82,7 +99,8 @@ fn purify(
         director.load_rack(racks, 3, 1000)
       }
       :pause_for_reading => {
-        var signal = F64(drift * pumped / 1000 + rng.below(21) - 10)
+        blends.push(order.blend)
+        var signal = F64(conditions.solvent(drift, blends) + rng.below(21) - 10)
         for compound in mixture { signal += compound.signal_at(pumped) }
         for dip in conditions.dips { signal += dip.signal_at(pumped) }
         if pumped % bubble_interval == 0 { signal += F64(rng.below(20_000) - 10_000) }
@@ -113,28 +131,32 @@ test "solvent with noise, drift and bubbles uses no tubes" (seed: u32) {
   expect purify([], edit rng).tubes.is_empty()
 }
 
-test "compounds that come out apart are each recovered" (seed: u32) {
+fn expect_apart_recovered(seed: u32, conditions: Conditions = Conditions {}) {
   var rng = random.new(seed)
   mixture = [5000, 14_000, 23_000].map(center => {
     Compound { center, width: 200 + rng.below(400), height: 2000 + rng.below(50_000) }
   })
 
-  map = purify(mixture, edit rng)
+  map = purify(mixture, edit rng, conditions)
   expect_separated(mixture, map, 0.98)
   expect map.peaks.all(found => not found.peak.overlaps_previous and found.wasted == 0)
   expect map.waste > run_volume / 2
 }
 
-test "compounds that overlap are split at their valleys" (seed: u32) {
+test "compounds that come out apart are each recovered" (seed: u32) { expect_apart_recovered(seed) }
+
+fn expect_overlaps_split(seed: u32, conditions: Conditions = Conditions {}) {
   var rng = random.new(seed)
   mixture = [8000, 9600, 11_200].map(center => {
     Compound { center, width: 400, height: 3000 + rng.below(3000) }
   })
 
-  map = purify(mixture, edit rng)
+  map = purify(mixture, edit rng, conditions)
   expect_separated(mixture, map, 0.9)
   expect map.peaks.map(found => found.peak.overlaps_previous) == [false, true, true]
 }
+
+test "compounds that overlap are split at their valleys" (seed: u32) { expect_overlaps_split(seed) }
 
 fn tailing(center: Int, edit rng: random.Rng) -> Compound {
   width = 200 + rng.below(200)
@@ -146,11 +168,11 @@ fn tailing(center: Int, edit rng: random.Rng) -> Compound {
 // What's left by then is at most 6% of the lowest and longest of these compounds.
 const level_fall = 25.0 + 20.0 + 12.0 + 12.0
 
-fn expect_tails_collected(seed: u32) {
+fn expect_tails_collected(seed: u32, conditions: Conditions = Conditions {}) {
   var rng = random.new(seed)
   mixture = [3000, 12_000, 21_000].map(center => tailing(center, edit rng))
 
-  map = purify(mixture, edit rng)
+  map = purify(mixture, edit rng, conditions)
   expect_separated(mixture, map, 0.94)
   expect map.peaks.all(found => not found.peak.overlaps_previous and found.wasted == 0)
   for index, compound in mixture {
@@ -198,17 +220,21 @@ test "a small compound on a large one's tail is split from it" (seed: u32) {
 
 test "and so it is when the valley's floor is level" { expect_split_from_tail(51_205) }
 
-test "a compound that saturates the detector is one peak, flat top and all" (seed: u32) {
+fn expect_flat_tops_kept(seed: u32, conditions: Conditions = Conditions {}) {
   var rng = random.new(seed)
   mixture = [4000, 13_000, 22_000].map(center => {
     width = 200 + rng.below(400)
     Compound { center, width, height: 5000 + rng.below(500_000), tail: 1 + rng.below(width) }
   })
 
-  map = purify(mixture, edit rng, Conditions { full_scale: 2500 })
+  map = purify(mixture, edit rng, Conditions { ..conditions, full_scale: 2500 })
   expect_separated(mixture, map, 0.99)
   expect map.peaks.all(found => found.peak.top.signal == 2500 and found.wasted == 0)
   expect map.peaks.all(found => not found.peak.overlaps_previous)
+}
+
+test "a compound that saturates the detector is one peak, flat top and all" (seed: u32) {
+  expect_flat_tops_kept(seed)
 }
 
 test "saturated peaks are split only if their valley is on the scale" (seed: u32) {
@@ -224,9 +250,9 @@ test "saturated peaks are split only if their valley is on the scale" (seed: u32
   }
 }
 
-fn expect_separated_despite_dips(seed: u32, conditions: Conditions = Conditions {}) {
+fn purify_with_dips(seed: u32, conditions: Conditions) -> (List<Compound>, TubeMap) {
   var rng = random.new(seed)
-  mixture = [6000, 14_000, 22_000].map(center => {
+  mixture: List<Compound> = [6000, 14_000, 22_000].map(center => {
     Compound { center, width: 200 + rng.below(200), height: 2000 + rng.below(50_000) }
   })
 
@@ -235,7 +261,11 @@ fn expect_separated_despite_dips(seed: u32, conditions: Conditions = Conditions 
     Compound { center: compound.center + offset, width: 150, height: -1000 - rng.below(5000) }
   })
 
-  map = purify(mixture, edit rng, Conditions { ..conditions, dips })
+  (mixture, purify(mixture, edit rng, Conditions { ..conditions, dips }))
+}
+
+fn expect_separated_despite_dips(seed: u32, conditions: Conditions = Conditions {}) {
+  (mixture, map) = purify_with_dips(seed, conditions)
   expect_separated(mixture, map, 0.98)
   expect map.waste > run_volume / 2
 }
@@ -255,4 +285,61 @@ test "nor in many runs at the very limit of drift" {
 
 test "the last of one dip's recovery isn't taken for a step, which would spoil the next dip" {
   expect_separated_despite_dips(244_111_538)
+}
+
+type Dwell = Int where 0 <= it <= 2000
+
+test "a solvent that follows the blend uses no tubes" (seed: u32, dwell_volume: Dwell) {
+  var rng = random.new(seed)
+  expect purify([], edit rng, Conditions { dwell_volume }).tubes.is_empty()
+}
+
+test "peaks of every shape are found though it stands still during holds" (
+  seed: u32,
+  dwell_volume: Dwell,
+) {
+  conditions = Conditions { dwell_volume }
+  expect_apart_recovered(seed, conditions)
+  expect_overlaps_split(seed, conditions)
+  expect_tails_collected(seed, conditions)
+  expect_flat_tops_kept(seed, conditions)
+}
+
+test "and dips beside them make no difference" (seed: u32) {
+  expect_separated_despite_dips(seed, Conditions { dwell_volume: each(0, 1000) })
+}
+
+// With a long dwell, the solvent goes on rising under a peak, faster than its average so far. So it
+// can come back from a dip above where it was expected, and that's collected as a step up. Returns
+// how many such steps there were.
+fn expect_only_steps_added(seed: u32, conditions: Conditions) -> Int {
+  (mixture, map) = purify_with_dips(seed, conditions)
+  var found = 0
+  for index, mapped in map.peaks {
+    peak = mapped.peak
+    if mixture.get(found) is some(compound)
+        and not peak.is_before(compound.center)
+        and peak.start < compound.center {
+      expect compound.amount_in_peak(map, index) >= 0.98 * compound.amount(0, run_volume)
+      found += 1
+    } else {
+      // Its own hold stops the solvent within the dwell volume, and the baseline then catches up.
+      expect peak.is_before(peak.start + 4000)
+    }
+  }
+
+  expect found == mixture.size
+  map.peaks.size - found
+}
+
+test "with any dwell, a dip costs no compound, and its recovery isn't collected for long" (
+  seed: u32,
+  dwell_volume: Dwell,
+) {
+  _ = expect_only_steps_added(seed, Conditions { dwell_volume })
+  _ = expect_only_steps_added(seed, Conditions { dwell_volume, drift: 30 })
+}
+
+test "a recovery that's higher than expected is collected as a step" {
+  expect expect_only_steps_added(79, Conditions { dwell_volume: 2000, drift: 30 }) == 1
 }
