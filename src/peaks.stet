@@ -76,7 +76,8 @@ pub type PeakFinder {
   valley: Valley? = none,
 }
   claim are_in_order(@peaks)
-  claim @solvent.last_seen.volume <= @latest and @level_from.volume <= @latest
+  claim @solvent.last_seen.volume <= @latest and @solvent.last_level.volume <= @latest
+  claim @level_from.volume <= @latest
   claim every peak in @peaks { peak.start < peak.top.volume <= @latest }
   claim every peak in @peaks {
     if peak.end is some(end) { peak.top.volume <= end <= @latest }

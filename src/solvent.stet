@@ -9,6 +9,9 @@ pub type Solvent {
   detection: Detection,
   // Where the latest steady stretch of solvent began.
   pub readonly last_seen: Reading,
+  // Where the signal was last level at the baseline. A tail or a foot may have added to that, so
+  // all that's known is that the solvent was no higher.
+  pub readonly last_level: Reading,
   // The start of the run or the latest step, and the average drift for each milliliter since then.
   trend_from: Reading,
   trend: Int = 0,
@@ -30,11 +33,12 @@ pub data Sample {
 }
 
 pub fn Solvent.new(detection: Detection, first: Reading) -> Solvent {
-  Solvent { detection, last_seen: first, trend_from: first }
+  Solvent { detection, last_seen: first, last_level: first, trend_from: first }
 }
 
 pub fn Solvent.move_baseline(edit self, edit baseline: Baseline, sample: Sample) {
   proved require @last_seen.volume <= sample.reading.volume - sample.distance
+  proved require @last_level.volume <= sample.reading.volume
 
   // Until the signal is level, nothing takes the baseline lower than drift could have, either since
   // the reading before or since the solvent was last seen. The 1 is for rounding.
@@ -46,7 +50,7 @@ pub fn Solvent.move_baseline(edit self, edit baseline: Baseline, sample: Sample)
 
   // Through a dip and its recovery, the level from before it never stands out from the baseline.
   spec level_before = if sample.is_in_peak {
-    old @last_seen.signal
+    min(old @last_seen.signal, old @last_level.signal)
   } else {
     (old baseline).signal()
   }
@@ -69,8 +73,13 @@ pub fn Solvent.move_baseline(edit self, edit baseline: Baseline, sample: Sample)
 
   if @is_in_dip {
     // The signal is expected back at its old level, or higher if the solvent has been rising.
-    old_level = if is_in_peak { @last_seen.signal } else { baseline.signal() }
-    lowest = max(old_level, @drifted(@trend, reading.volume))
+    old_level = if is_in_peak {
+      min(@last_seen.signal, @last_level.signal)
+    } else {
+      baseline.signal()
+    }
+
+    lowest = max(lowest, max(old_level, @expected_at(reading.volume)))
   }
 
   // During a peak the baseline creeps up as fast as it could be drifting, and the tail brings it
@@ -101,6 +110,9 @@ pub fn Solvent.move_baseline(edit self, edit baseline: Baseline, sample: Sample)
     }
 
     baseline.drop_to(reading.signal)
+    if baseline.height_of(reading.signal) <= @detection.noise() {
+      @last_level = Reading { ..reading, signal: max(first.signal, reading.signal) }
+    }
   }
 }
 
@@ -109,6 +121,16 @@ fn Solvent.drifted(self, drift: Int, volume: Volume) -> Signal {
   proved require volume >= @last_seen.volume and drift.abs() <= @detection.max_drift
 
   after_drift(@last_seen.signal, drift, volume - @last_seen.volume)
+}
+
+// Returns where the solvent would be at `volume` if it had kept to its trend, as far as that's
+// still possible. It may have been found lower since it was seen, as when it stood still during a
+// hold.
+fn Solvent.expected_at(self, volume: Volume) -> Signal {
+  proved require volume >= @last_seen.volume and volume >= @last_level.volume
+
+  highest = after_drift(@last_level.signal, @detection.max_drift, volume - @last_level.volume)
+  min(@drifted(@trend, volume), highest)
 }
 
 // Returns the lowest signal that's taken for solvent. After a long peak, the most that drift could

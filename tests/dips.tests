@@ -134,6 +134,22 @@ test "a bubble doesn't keep a peak open if the solvent begins to rise under it" 
   expect run.spans() == [(10, 1020), (1020, 1040)]
 }
 
+// It rises with the gradient, so the hold under the long peak keeps it at 100.
+test "once a peak has ended, a dip doesn't send a compound to waste on a solvent that stood still" {
+  gap = each(3..8)
+  above = List.filled(200, 5000) + List.filled(gap, 0) + [-500, 30, 60, 30] + List.filled(6, 0)
+  run = run_of(List.filled_by(101, at => at) + above.map(signal => 100 + signal), 100)
+  expect run.spans() == [(1000, 3010), (3010 + 10 * gap, 3050 + 10 * gap)]
+  expect run.director.map().peaks[1].collected == 40
+}
+
+test "a dip in a second peak doesn't bring back a falling solvent's level from before the first" {
+  first = List.filled(100, 0) + List.filled(200, 5000) + [0, 0, 0]
+  signals = first + [500, 900, -500, 30, 60, 30] + List.filled(4, 0)
+  run = run_of(List.filled_by(signals.size, at => signals[at] - at), 100)
+  expect run.spans() == [(990, 3000), (3020, 3050), (3050, 3090)]
+}
+
 test "two dips with a short recovery between them aren't a step" {
   expect run_of([0, 0, 0, -5, -16, -5, 0, -12, 0], 100).spans().is_empty()
 }
