@@ -343,3 +343,32 @@ test "with any dwell, a dip costs no compound, and its recovery isn't collected 
 test "a recovery that's higher than expected is collected as a step" {
   expect expect_only_steps_added(79, Conditions { dwell_volume: 2000, drift: 30 }) == 1
 }
+
+// Puts a dip on the end of a long peak or soon after it, and a small compound right out of the dip.
+// Returns that compound and the map.
+fn purify_after_long_peak(seed: u32, dwell_volume: Int?, height: Int) -> (Compound, TubeMap) {
+  var rng = random.new(seed)
+  large = Compound { center: 10_000, width: 600 + rng.below(600), height: 20_000 }
+  dip_at = large.center + 4 * large.width + rng.below(2500)
+  small = Compound { center: dip_at + 1100, width: 200, height }
+  dips: List<Compound> = [Compound { center: dip_at, width: 150, height: -3000 }]
+  (small, purify([large, small], edit rng, Conditions { dips, dwell_volume }))
+}
+
+// The solvent is hidden for up to 14 mL, in which it could drift by 420.
+test "after a long peak and a dip, a compound that drift can't explain is a peak of its own" (
+  seed: u32,
+  dwell_volume: Dwell?,
+) {
+  (small, map) = purify_after_long_peak(seed, dwell_volume, 600)
+  expect map.peaks.size == 2
+  expect small.amount_in_peak(map, 1) >= 0.9 * small.amount(0, run_volume)
+}
+
+// It reads just like a solvent that came back at another level, so it may join the peak before.
+test "and one that drift could explain is still collected" (seed: u32, dwell_volume: Dwell?) {
+  (small, map) = purify_after_long_peak(seed, dwell_volume, 200)
+  var collected = 0.0
+  for mapped in map.tubes { collected += small.amount(mapped.tube.from, mapped.tube.to) }
+  expect collected >= 0.7 * small.amount(0, run_volume)
+}
