@@ -15,16 +15,28 @@ pub type Baseline { level: Level }
 
 pub fn Baseline.at(signal: Signal) -> Baseline { Baseline { level: Int(signal) * parts_per_unit } }
 
-pub fn Baseline.signal(self) -> Signal { i32(@level.floor_div(parts_per_unit)) }
+pub fn Baseline.signal(self) -> Signal {
+  claim 1000 * result <= @level < 1000 * (result + 1)
+
+  i32(@level.floor_div(parts_per_unit))
+}
 
 // Returns how far a signal is above the baseline, which is negative if it's below.
-pub fn Baseline.height_of(self, signal: Signal) -> Int { Int(signal) - @signal() }
+pub fn Baseline.height_of(self, signal: Signal) -> Int {
+  claim @signal() + result == signal
+
+  Int(signal) - @signal()
+}
 
 // Moves toward a signal that was read `distance` after the one before, but no faster than the
 // solvent can drift. Whatever is faster is left standing out from the baseline.
 pub fn Baseline.follow(edit self, signal: Signal, distance: Volume, max_drift: Drift) {
   // A peak is never mistaken for drift by more than the drift that's allowed.
   claim (@level - old @level).abs() <= max_drift * distance
+
+  // It moves toward the signal and never past it, and stops short only after the most drift.
+  claim min(old @level, 1000 * signal) <= @level <= max(old @level, 1000 * signal)
+  claim @level == 1000 * signal or (@level - old @level).abs() == max_drift * distance
 
   target = Int(signal) * parts_per_unit
   reach = i128(max_drift) * distance

@@ -105,6 +105,12 @@ pub fn PeakFinder.push(edit self, reading: Reading) {
   // A signal that stands out from the baseline is never passed over.
   claim if @baseline.height_of(reading.signal) > @detection.threshold { @is_in_peak() }
 
+  // Between peaks, the recovery from a dip doesn't start one, unless it overshoots the old baseline
+  // by more than the threshold.
+  claim if old @solvent.is_in_dip and not (old self).is_in_peak() {
+    if (old @baseline).height_of(reading.signal) <= @detection.threshold { @peaks == old @peaks }
+  }
+
   previous = @latest
   @latest = reading.volume
   settled_from = @track_level(reading)

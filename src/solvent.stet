@@ -16,7 +16,7 @@ pub type Solvent {
   trend_from: Reading,
   trend: Int = 0,
   // This stays set through the recovery, until the signal is level or is plainly a compound's.
-  is_in_dip: Bool = false,
+  pub readonly is_in_dip: Bool = false,
   // The latest reading of a recovery from a dip.
   back_up_at: Volume? = none,
 }
@@ -56,6 +56,37 @@ pub fn Solvent.move_baseline(edit self, edit baseline: Baseline, sample: Sample)
   }
 
   claim if @is_in_dip { baseline.signal() >= level_before }
+  claim if old @is_in_dip {
+    baseline.signal() >= min(level_before, sample.reading.signal)
+  }
+
+  // **Dips are recognized.** Unless the signal is level, a reading is a dip's if it's further down
+  // than noise and drift could take it. On a solvent that wasn't falling, the threshold is enough.
+  // One that noise could explain never starts a dip.
+  spec threshold = (old @detection).threshold
+  spec seen_signal = Int(old @last_seen.signal)
+  spec depth = min(seen_signal, (old baseline).signal()) - sample.reading.signal
+  claim if sample.settled_from is none and depth > threshold / 2 + reach + 1 { @is_in_dip }
+  claim if sample.settled_from is none and depth > threshold and old @trend >= 0 { @is_in_dip }
+  claim if @is_in_dip and not old @is_in_dip { seen_signal - sample.reading.signal > threshold / 2 }
+
+  // A dip lasts through its recovery. It's over once the signal is level back at the solvent's, or
+  // is higher than the solvent could be by more than the threshold.
+  spec rise = Int(sample.reading.signal) - seen_signal
+  claim if old @is_in_dip and sample.settled_from is none {
+    @is_in_dip == (rise <= reach + threshold)
+  }
+
+  claim if sample.settled_from is not none and rise >= 0 { not @is_in_dip }
+
+  // Nothing takes the baseline higher than drift could have, so no dip hides a compound above that.
+  claim baseline.signal() <= max((old baseline).signal() + step + 1, seen_signal + reach)
+
+  // Away from peaks and dips, the baseline keeps up with any change that drift could explain.
+  spec change = Int(sample.reading.signal) - (old baseline).signal()
+  claim if not (sample.is_in_peak or old @is_in_dip or @is_in_dip) and -step < change < step {
+    baseline.signal() == sample.reading.signal
+  }
 
   Sample { reading, distance, is_in_peak, .. } = sample
   var lowest = @lowest_at(reading.volume), settled_from = sample.settled_from
@@ -119,6 +150,7 @@ pub fn Solvent.move_baseline(edit self, edit baseline: Baseline, sample: Sample)
 // Returns where the solvent would be at `volume`, if it had drifted this fast since it was seen.
 fn Solvent.drifted(self, drift: Int, volume: Volume) -> Signal {
   proved require volume >= @last_seen.volume and drift.abs() <= @detection.max_drift
+  claim result <= @last_seen.signal + @detection.max_drift * (volume - @last_seen.volume) / 1000
 
   after_drift(@last_seen.signal, drift, volume - @last_seen.volume)
 }
@@ -138,6 +170,7 @@ fn Solvent.expected_at(self, volume: Volume) -> Signal {
 // before.
 fn Solvent.lowest_at(self, volume: Volume) -> Signal {
   proved require volume >= @last_seen.volume
+  claim result <= @last_seen.signal
 
   possible = @drifted(-@detection.max_drift, volume)
   likely = @drifted((2 * @trend).clamp(-@detection.max_drift, 0), volume)
