@@ -58,6 +58,8 @@ pub type Director {
   gradient_volume: Volume = 0,
 }
   claim @gradient_volume <= @collector.pumped
+  claim @detector.detection == @settings.detection
+    and @detector.filter.width == @settings.spike_width
   claim if @detector.last_read_at is some(last) { last <= @collector.pumped }
   claim if @collector.rack is some(rack) { rack.capacity > @settings.plumbing.overrun_volume }
 
@@ -145,6 +147,22 @@ export fn Director.report_reading(edit self, signal: Signal) {
     @detector.last_read_at == @collector.pumped and not @detector.is_stopped
   } else {
     identical(self, old self)
+  }
+
+  // **Nothing is passed over.** If this reading and the `2 * spike_width` before it all stand out
+  // from the baseline by more than the threshold, a peak is open.
+  spec earlier = old @detector.filter.window
+  claim if counts and earlier.size == 2 * @settings.spike_width and @baseline() is some(baseline) {
+    limit = baseline + @settings.detection.threshold
+    if signal > limit and every reading in earlier { reading.signal > limit } {
+      @detector.is_in_peak()
+    }
+  }
+
+  // Those are the latest readings that counted.
+  spec recent = earlier + [Reading { volume: old @collector.pumped, signal }]
+  claim if counts {
+    @detector.filter.window == recent[max(0, recent.size - 2 * @settings.spike_width)..]
   }
 
   @detector.push(Reading { volume: @collector.pumped, signal })

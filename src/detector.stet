@@ -5,13 +5,14 @@ import ./spikes { SpikeFilter, SpikeWidth }
 import ./units { Reading, Signal, Volume }
 
 pub type Detector {
-  detection: Detection,
-  filter: SpikeFilter,
+  pub readonly detection: Detection,
+  pub readonly filter: SpikeFilter,
   // This starts with the first reading that the filter lets out.
   finder: PeakFinder? = none,
   pub readonly last_read_at: Volume? = none,
   pub readonly is_stopped: Bool = false,
 }
+  claim if @finder is some(finder) { finder.detection == @detection }
   // Readings reach the finder in order of volume.
   claim every j in 0..@filter.window.size {
     every i in 0..j { @filter.window[i].volume < @filter.window[j].volume }

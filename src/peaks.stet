@@ -65,7 +65,7 @@ pub spec fn are_kept(earlier: [Peak], later: [Peak]) -> Bool {
 type Valley { signal: Signal, from: Volume, to: Volume }
 
 pub type PeakFinder {
-  detection: Detection,
+  pub readonly detection: Detection,
   pub readonly baseline: Baseline,
   solvent: Solvent,
   pub readonly latest: Volume,

@@ -1,5 +1,3 @@
-import ./units { Signal }
-
 // Filters signals that are 10 µL apart.
 fn filtered(width: SpikeWidth, signals: [Signal]) -> List<(Int, Signal)> {
   var filter = SpikeFilter.new(width), cleaned = List<(Int, Signal)>()
