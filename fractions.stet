@@ -115,6 +115,15 @@ export fn Director.report_volume(edit self, pumped: Int) fails Refusal {
     }
   }
 
+  // The record of when each tube was filled isn't rewritten, and the ordered one's runs up to now.
+  claim every tube in @collector.tubes {
+    if succeeds and added > 0 and order.outlet == :tube(tube.place) {
+      tube.to == pumped
+    } else {
+      (old @collector.tubes).has(tube)
+    }
+  }
+
   // **No overflow,** as long as the pump overruns its orders by no more than was promised.
   claim if pumped <= order.until + @settings.plumbing.overrun_volume {
     if (old @collector).nothing_overflowed() { @collector.nothing_overflowed() }
