@@ -113,8 +113,5 @@ proof fn count_is_overlap(peak: Peak, from: Int, to: Int, delay: Int) {
   spec last = if peak.end is some(end) { min(to, end + delay) } else { to }
   claim microliters_of(peak, from, to, delay) == max(last - max(from, peak.start + delay), 0)
 
-  if from < to {
-    count_is_overlap(peak, from, to - 1, delay)
-    prove range_list(from, to) == range_list(from, to - 1) + [to - 1]
-  }
+  if from < to { count_is_overlap(peak, from, to - 1, delay) }
 }
