@@ -161,7 +161,9 @@ export fn Director.report_reading(edit self, signal: Signal) {
   // **Nothing is passed over.** If this reading and the `2 * spike_width` before it all stand out
   // from the baseline by more than the threshold, a peak is open.
   spec earlier = old @detector.filter.window
-  claim if counts and earlier.size == 2 * @settings.spike_width and @baseline() is some(baseline) {
+  spec is_filter_full = earlier.size == 2 * (old @settings).spike_width
+  claim if counts and is_filter_full { @baseline() is not none }
+  claim if counts and is_filter_full and @baseline() is some(baseline) {
     limit = baseline + @settings.detection.threshold
     if signal > limit and every reading in earlier { reading.signal > limit } {
       @detector.is_in_peak()

@@ -76,6 +76,7 @@ pub type PeakFinder {
   valley: Valley? = none,
 }
   claim are_in_order(@peaks)
+  claim @solvent.detection == @detection
   claim @solvent.last_seen.volume <= @latest and @solvent.last_level.volume <= @latest
   claim @level_from.volume <= @latest
   claim every peak in @peaks { peak.start < peak.top.volume <= @latest }

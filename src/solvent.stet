@@ -6,7 +6,7 @@ import ./peaks { Detection }
 import ./units { Reading, Signal, Volume }
 
 pub type Solvent {
-  detection: Detection,
+  pub readonly detection: Detection,
   // Where the latest steady stretch of solvent began.
   pub readonly last_seen: Reading,
   // Where the signal was last level at the baseline. A tail or a foot may have added to that, so

@@ -37,6 +37,7 @@ pub fn SpikeFilter.push(edit self, reading: Reading) -> Reading? {
   cleaned
 }
 
+// Only the signals before `middle` can be lower than the one there, and only those after it higher.
 proof fn median_splits(readings: [Reading], sorted: [Signal], middle: Int) {
   require sorted.is_sorted() and 0 <= middle < sorted.size
   require is_permutation(readings.map(reading => reading.signal), sorted)
