@@ -11,7 +11,7 @@ const parts_per_unit = 1000
 
 type Level = Int where -(1 << 31) * parts_per_unit <= it <= ((1 << 31) - 1) * parts_per_unit
 
-pub type Baseline { level: Level }
+pub type Baseline { pub readonly level: Level }
 
 pub fn Baseline.at(signal: Signal) -> Baseline { Baseline { level: Int(signal) * parts_per_unit } }
 
@@ -34,13 +34,18 @@ pub fn Baseline.follow(edit self, signal: Signal, distance: Volume, max_drift: D
   // A peak is never mistaken for drift by more than the drift that's allowed.
   claim (@level - old @level).abs() <= max_drift * distance
 
-  // It moves toward the signal and never past it, and stops short only after the most drift.
-  claim min(old @level, 1000 * signal) <= @level <= max(old @level, 1000 * signal)
-  claim @level == 1000 * signal or (@level - old @level).abs() == max_drift * distance
+  claim @has_followed(old self, signal, max_drift * distance)
 
   target = Int(signal) * parts_per_unit
   reach = i128(max_drift) * distance
   @level = Int(i128(target).clamp(@level - reach, @level + reach))
+}
+
+// The level has moved toward the signal and not past it, and only stopped short after all of
+// `reach`.
+pub spec fn Baseline.has_followed(self, before: Baseline, signal: Int, reach: Int) -> Bool {
+  min(before.level, 1000 * signal) <= @level <= max(before.level, 1000 * signal)
+    and (@level == 1000 * signal or (@level - before.level).abs() == reach)
 }
 
 // Moves straight down to a signal, if that's below the baseline.

@@ -80,12 +80,18 @@ pub fn Solvent.move_baseline(edit self, edit baseline: Baseline, sample: Sample)
   claim if sample.settled_from is not none and rise >= 0 { not @is_in_dip }
 
   // Nothing takes the baseline higher than drift could have, so no dip hides a compound above that.
-  claim baseline.signal() <= max((old baseline).signal() + step + 1, seen_signal + reach)
+  spec level_step = (old @detection).max_drift * sample.distance
+  claim baseline.level <= max(old baseline.level + level_step, 1000 * (seen_signal + reach))
 
   // Away from peaks and dips, the baseline keeps up with any change that drift could explain.
   spec change = Int(sample.reading.signal) - (old baseline).signal()
   claim if not (sample.is_in_peak or old @is_in_dip or @is_in_dip) and -step < change < step {
     baseline.signal() == sample.reading.signal
+  }
+
+  // That's so even when the readings are too close together for a whole unit of drift.
+  claim if not (sample.is_in_peak or old @is_in_dip or @is_in_dip) and sample.settled_from is none {
+    baseline.has_followed(old baseline, sample.reading.signal, level_step)
   }
 
   Sample { reading, distance, is_in_peak, .. } = sample
