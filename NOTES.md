@@ -3,6 +3,14 @@
 ## Open questions
 SPEC.md is a short brief, so these were decided here.
 
+- **Rules 8 and 9 can conflict. Which should win?** Say that a dip comes before a long peak is known
+  to have ended, and the signal then rises to a level that the solvent could have reached under that
+  peak. It may be solvent or a small compound, and nothing tells which until it has passed. Rule 8
+  wins now. The solvent is taken to be at its old level, or where it would have got to if it was
+  rising. If it's really lower, because it fell or stood still during the hold, a compound has to
+  clear that difference too. A smaller one goes with the end of the long peak, or partly to waste if
+  its top is level, so **rule 9 doesn't hold for it.** To let rule 9 win, such recoveries would have
+  to be collected as peaks, even when they're only solvent.
 - **Is a shoulder a peak of its own?** No. Overlapping peaks are split only where the signal dips
   between them.
 - **What if the pump runs past an order?** The liquid is recorded where it really went, even if
@@ -20,7 +28,9 @@ SPEC.md is a short brief, so these were decided here.
   lower it during a peak either.
 - **What if the signal comes back from a dip above where it was expected?** By more than the
   threshold, it's collected, since it could be a small compound. If it was solvent that had begun to
-  rise faster, that's a step up.
+  rise faster than its average so far, that's a step up. It happens now and then if the solvent
+  follows the blend and goes on rising under a peak, since the average includes the holds. Rarely,
+  noise in the measured drift does the same to a solvent that rises at the full `max_drift`.
 
 ## Rules that must always hold
 1. Every microliter that I pump is in exactly one tube or in the waste, and it's the one that was
@@ -47,7 +57,8 @@ SPEC.md is a short brief, so these were decided here.
   once drift could explain it. A step down is followed as soon as it's level.
 - A dip during a peak, or before it's known to have ended, is collected with that peak. Between
   peaks it goes to waste. A compound that rises out of a dip is measured from the solvent's old
-  level, or from where it would have got to if it was rising.
+  level, or from where it would have got to if it was rising. That's never higher than it could have
+  drifted since the signal was last level at the baseline.
 - The blend is held from when a peak is noticed until it's known to have ended, and after `finish`.
 - With no rack, the pump keeps running until a peak reaches the outlet.
 - During a pause for tubes, the outlet stays over the last tube to catch what the pump coasts, even

@@ -51,7 +51,9 @@ aborts `new`, so call it as the demo does, by `fractions_try_Director_new`.
 The tubing is the library's only time to think. To catch all of a peak's front, `spike_width + 1`
 readings have to fit in it. To cut at the very bottom of a valley, the rise of `valley_depth` has to
 fit as well. A switch that's decided too late is made at once, and the map shows the loss or the
-mixed tube.
+mixed tube. A tail is cut where noise and drift could explain its fall, so the last few percent of
+a low, long one go to waste, and the map doesn't count them as lost. Compounds that saturate the
+detector are only split if the valley between them is on its scale.
 
 A dip below the baseline, such as a solvent front's or a long bubble's, lowers the baseline by no
 more than drift could, and the recovery from it isn't a peak. A bubble that long in the middle of a
@@ -60,33 +62,71 @@ step down.** The baseline follows it, and the recovery is then a step up, which 
 the blend held until drift could explain it. With a `max_drift` of 0, that's never. So make
 `settle_volume` longer than the flat bottom of any dip.
 
-## What's proved
-Here a peak means one that the library has found so far. Finding them is only tested.
+**Right after a long peak, a dip can hide a small compound,** if the solvent's drift under that peak
+could explain its height. It then goes with the end of that peak, and isn't given one of its own.
+If it's so wide that its top is level, the rest of it goes to waste. NOTES.md says why.
 
+## What's proved
+Here a peak means one that the library has found so far. Where a peak starts, ends or is split is
+only tested. The released header lists each call's claims, and all of them are proved.
+
+**The liquid and the tubes**
 - Each pumped microliter is booked to exactly one tube or to the waste, as was ordered.
 - No tube overflows, as long as the pump never passes `until` by more than `overrun_volume`.
 - While the pump is told to run, a microliter is ordered into a tube exactly when it was part of a
   peak one tubing volume earlier. So a peak with no tube to go to stops the pump.
 - The pump is never told to run a peak into a tube that holds anything else, or that isn't in the
   rack. A tube that the outlet has left for other liquid is never filled again.
-- The pump is only paused for tubes while a peak is at the outlet, and only paused for a reading when
-  one is due. After `finish`, the run is finished exactly when no peak is left in the tubing.
+- A rack's tubes are used in order, and `tubes_left` is the number that have had no liquid.
+- A rack is accepted exactly when it has a tube, its tubes hold more than `overrun_volume` and at
+  most `max_volume`, and it still has every tube that was filled under its id, at the same size.
+- The map lists, for each tube, every peak that it got any of, once, with the exact volume, and no
+  other. Each peak's collected and wasted volumes are exact too.
+
+**The pump and the blend**
+- Until `finish`, the pump is never told to run before the first reading, or further than
+  `max_unread_volume` past the last. After that it only runs until no peak is left in the tubing,
+  and the run is finished exactly then.
+- The pump is only paused for tubes while a peak is at the outlet and the rack has none left, and
+  only paused for a reading when one is due.
 - The ordered blend doesn't change from when a peak is noticed until it's known to have ended.
-- Unless the signal has been level for `settle_volume`, a reading never takes the baseline lower
-  than drift could have since the reading before, or since the solvent's last known level, give or
-  take 1 for rounding. Through a dip that has been recognized, the baseline stays at or above the
-  solvent's level. Recognizing a dip or a level signal, and knowing the solvent's level, are only
-  tested.
-- The map lists, for each tube, every peak that it got any of, and no other.
-- A refused report changes nothing, and no report can make the library panic. It can still run out
-  of memory.
+- The blend is the gradient's, rounded toward the point before. The gradient moves on by just what's
+  pumped outside holds.
+
+**The peaks and the baseline**
+- A peak that has been found stays found, with the same start, and never changes once it has ended.
+  An open one can't end before its top so far, but what came after that may turn out to be solvent
+  or the next peak. `finish` ends it at the pumped volume.
+- The spike filter gives the median of `2 * spike_width + 1` readings, at the middle one's volume.
+  If all of those are above the baseline by more than the threshold, a peak is open.
+
+The rest are each about one filtered reading, and may be out by 1 for rounding. They take three
+things as given, which are only tested: the volume since the reading before, whether the signal has
+been level for `settle_volume`, and where the solvent was last seen.
+- Away from peaks and dips, the baseline keeps up with any change that drift could explain.
+- A reading never takes the baseline higher than drift could have since the reading before, or since
+  the solvent was last seen. Unless the signal is level, the same goes for lower.
+- Unless the signal is level, a reading is taken for a dip if it's below both the baseline and the
+  solvent's last level by more than drift and half the threshold. If the solvent wasn't falling,
+  more than the threshold is enough.
+- A dip lasts until the signal is level, or is higher than the solvent could be by more than the
+  threshold. Until then the baseline doesn't fall between peaks, and in a peak it stays at or above
+  the solvent's last known level. Between peaks, a recovery that's within the threshold of the
+  baseline starts no peak.
+
+**Bad input**
+- A refused report changes nothing, and gives the right reason. No report can make the library
+  panic, though it can still run out of memory.
+- `new` accepts a gradient exactly when it has points and they're in order.
 
 ## What's only tested
-- Removing spikes, following the baseline, and finding peaks, valleys and dips. The tests use worked
-  examples, and made-up chromatograms with noise, drift, bubbles and dips. None is from a real
-  instrument.
-- The blend along the gradient, and the count of tubes left.
-- The map's volume for each peak, which is compared with a record of every microliter.
+- That the peaks are the real compounds, and so that over a whole run a dip sends no solvent to a
+  tube and costs no compound, within the limits above. The tests use worked examples, and made-up
+  chromatograms with noise, drift, bubbles, dips, tailing peaks, a saturated detector, and a solvent
+  that follows the blend. None is from a real instrument.
+- Each peak's `top` and `overlaps_previous`.
+- That the outlet stays over the last tube during a pause, to catch what the pump coasts.
 - Calls from C, including a run of 200 liters and 100,000 peaks with a pump that overruns.
+- That a report which is added later has the claims that all reports share (test/header.sh).
 
 The ranges of the settings and the gradient's points are checked at run time, by `new`.
