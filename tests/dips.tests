@@ -97,6 +97,16 @@ test "nor is it between peaks" {
   expect run.spans().is_empty() and run.director.baseline() == 0
 }
 
+test "nor is it when the dip's first reading completes a level stretch" {
+  run = run_of([0, 0, 0, 0, -24, 0], 1000)
+  expect run.spans().is_empty() and run.director.baseline() == 0
+}
+
+test "such a dip doesn't leave the baseline so low that the next peak never ends" {
+  run = run_of([0, 0, -3, 0, -8, 0, 0, 50, 90, 40, 0])
+  expect run.spans() == [(60, 100)]
+}
+
 test "a compound that rises out of a dip is a peak of its own" {
   run = run_of([0, 0, 50, 90, -200, 0, 60, 120, 60, 0])
   expect run.spans() is [(10, some(_)), (40..=50, some(90))] and run.director.baseline() == 0
