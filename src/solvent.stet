@@ -39,6 +39,7 @@ pub fn Solvent.new(detection: Detection, first: Reading) -> Solvent {
 pub fn Solvent.move_baseline(edit self, edit baseline: Baseline, sample: Sample) {
   proved require @last_seen.volume <= sample.reading.volume - sample.distance
   proved require @last_level.volume <= sample.reading.volume
+  proved require if sample.settled_from is some(first) { first.volume <= sample.reading.volume }
 
   // Until the signal is level, nothing takes the baseline lower than drift could have, either since
   // the reading before or since the solvent was last seen. The 1 is for rounding.
@@ -46,6 +47,18 @@ pub fn Solvent.move_baseline(edit self, edit baseline: Baseline, sample: Sample)
   spec reach = (old @detection).max_drift * (sample.reading.volume - old @last_seen.volume) / 1000
   claim if sample.settled_from is none {
     baseline.signal() >= min((old baseline).signal() - step, old @last_seen.signal - reach) - 1
+  }
+
+  // Between peaks, a level signal takes it no lower than where that began, less what a falling
+  // solvent could have lost since. So a dip that has only just begun is never taken for a step.
+  claim if not sample.is_in_peak and sample.settled_from is some(first) {
+    fall = if @trend >= 0 {
+      0
+    } else {
+      @detection.max_drift * (sample.reading.volume - first.volume)
+    }
+
+    baseline.signal() >= min((old baseline).signal() - step, first.signal - fall / 1000) - 1
   }
 
   // Through a dip and its recovery, the level from before it never stands out from the baseline.

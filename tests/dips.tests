@@ -268,3 +268,15 @@ test "a step down of any size is followed, on a drifting solvent too" (lead: Gap
   expect run.spans().size == if before is none { 0 } else { 1 }
   expect run.director.baseline() == i32(drift * (signals.size - 1) - step)
 }
+
+// Unlike a Swing, this may be so shallow that it passes for level, or for the solvent's own drift.
+type Depth = Int where 1 <= it <= 150
+
+test "a dip of any depth between peaks changes no peak" (lead: Gap, depth: Depth, gap: Gap) {
+  max_drift = each(0, 100, 1000, 5000)
+  before = List.filled(3 + lead, 0)
+  after = List.filled(1 + gap, 0) + [5000, 9000, 4000] + List.filled(4, 0)
+
+  run = run_of(before + [-depth] + after, max_drift)
+  expect run.spans() == run_of(before + [0] + after, max_drift).spans()
+}
