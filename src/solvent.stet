@@ -111,6 +111,8 @@ pub fn Solvent.move_baseline(edit self, edit baseline: Baseline, sample: Sample)
   var lowest = @lowest_at(reading.volume), settled_from = sample.settled_from
   if not is_in_peak { lowest = min(lowest, baseline.signal()) }
   if Int(lowest) - reading.signal > @detection.noise() {
+    // A dip that begins with this reading hasn't been level yet.
+    if not @is_in_dip { settled_from = none }
     @is_in_dip = true
 
     // A level stretch that spans the recovery between two dips isn't a step.
@@ -159,7 +161,8 @@ pub fn Solvent.move_baseline(edit self, edit baseline: Baseline, sample: Sample)
       @see(Reading { ..seen, signal: min(seen.signal, baseline.signal()) })
     }
 
-    baseline.drop_to(reading.signal)
+    // The last reading alone proves nothing, since it may be the first of a dip.
+    baseline.drop_to(max(reading.signal, @carried_on(first, reading.volume)))
     if baseline.height_of(reading.signal) <= @detection.noise() {
       @last_level = Reading { ..reading, signal: max(first.signal, reading.signal) }
     }
@@ -172,6 +175,15 @@ fn Solvent.drifted(self, drift: Int, volume: Volume) -> Signal {
   claim result <= @last_seen.signal + @detection.max_drift * (volume - @last_seen.volume) / 1000
 
   after_drift(@last_seen.signal, drift, volume - @last_seen.volume)
+}
+
+// Returns where a signal gets to by `volume`, if it keeps to the solvent's trend.
+fn Solvent.carried_on(self, from: Reading, volume: Volume) -> Signal {
+  proved require volume >= from.volume
+  claim if @trend >= 0 { result >= from.signal }
+  claim result >= from.signal - @detection.max_drift * (volume - from.volume) / 1000 - 1
+
+  after_drift(from.signal, @trend, volume - from.volume)
 }
 
 // Returns where the solvent would be at `volume` if it had kept to its trend, as far as that's
