@@ -144,6 +144,13 @@ test "a bubble doesn't keep a peak open if the solvent begins to rise under it" 
   expect run.spans() == [(10, 1020), (1020, 1040)]
 }
 
+// The dip's bottom is above where the solvent was before the peak, so it passes for the tail.
+test "nor does a shallow dip at the end of a long peak, on a solvent that was rising all along" {
+  signals = List.filled(20, 0) + List.filled(100, 5000) + [-50] + List.filled(30, 0)
+  run = run_of(List.filled_by(signals.size, at => signals[at] + at), 100)
+  expect run.director.baseline() == i32(signals.size - 1)
+}
+
 // It rises with the gradient, so the hold under the long peak keeps it at 100.
 test "once a peak has ended, a dip doesn't send a compound to waste on a solvent that stood still" {
   gap = each(3..8)
