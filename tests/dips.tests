@@ -287,3 +287,24 @@ test "a dip of any depth between peaks changes no peak" (lead: Gap, depth: Depth
   run = run_of(before + [-depth] + after, max_drift)
   expect run.spans() == run_of(before + [0] + after, max_drift).spans()
 }
+
+// A dip that passes for a tail may be followed by a short peak of solvent, since a small compound
+// would begin the same way. It has to end at a rate of half the threshold in each settling volume.
+test "wherever it comes, the gradient soon moves on, and the next compound is a peak of its own" (
+  lead: Gap,
+  length: Length,
+  gap: Gap,
+  depth: Depth,
+) {
+  (max_drift, drift) = each((0, 0), (100, 0), (100, 1), (100, -1), (1000, 9), (1000, -9))
+  var signals = List.filled(10 + lead, 0) + List.filled(4 * length, 9000) + List.filled(gap, 0)
+  signals += [-depth] + List.filled(2 * depth.ceil_div(5) + 6, 0)
+  start = 10 * (signals.size - 1)
+  signals += [5000, 9000, 4000] + List.filled(20, 0)
+
+  run = run_of(List.filled_by(signals.size, at => signals[at] + drift * at), max_drift)
+  peaks = run.director.map().peaks.map(found => found.peak)
+  expect peaks.size is 2..=3
+  last = peaks[peaks.size - 1]
+  expect last.start == start and last.end == start + 40 and not last.overlaps_previous
+}
