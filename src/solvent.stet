@@ -154,6 +154,11 @@ pub fn Solvent.move_baseline(edit self, edit baseline: Baseline, sample: Sample)
   }
 
   if settled_from is some(first) {
+    // A stretch that falls may be a tail, and a baseline within the noise holds no peak open.
+    if reading.signal >= first.signal and baseline.height_of(reading.signal) > @detection.noise() {
+      @regain(edit baseline, reading)
+    }
+
     has_stepped_down = max(first.signal, reading.signal) < lowest
     if is_steady or has_stepped_down {
       // A stretch that ends a dip may have begun on the last of the recovery, below the solvent.
@@ -228,6 +233,17 @@ fn Solvent.bridge_dip(
   is_compound = Int(signal) - ceiling > @detection.threshold
   if is_solvent or is_compound { baseline.raise_to(min(signal, ceiling)) }
   if has_settled or is_compound { @is_in_dip = false }
+}
+
+// Lifts the baseline toward a level signal, as far as the solvent is expected to be. A dip that
+// passed for a tail leaves it too low, and creeping alone would never catch a solvent that rises at
+// the full drift. A small compound's top is level too, but not for long, so each lift is only half
+// of the threshold.
+fn Solvent.regain(self, edit baseline: Baseline, reading: Reading) {
+  proved require reading.volume >= @last_seen.volume and reading.volume >= @last_level.volume
+
+  lifted = baseline.signal() + @detection.threshold.ceil_div(2)
+  baseline.raise_to(i32(min(lifted, min(reading.signal, @expected_at(reading.volume)))))
 }
 
 fn Solvent.see(edit self, seen: Reading) {

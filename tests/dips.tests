@@ -148,7 +148,8 @@ test "a bubble doesn't keep a peak open if the solvent begins to rise under it" 
 test "nor does a shallow dip at the end of a long peak, on a solvent that was rising all along" {
   signals = List.filled(20, 0) + List.filled(100, 5000) + [-50] + List.filled(30, 0)
   run = run_of(List.filled_by(signals.size, at => signals[at] + at), 100)
-  expect run.director.baseline() == i32(signals.size - 1)
+  expect run.spans() == [(190, 1200), (1200, 1380)]
+  expect run.director.baseline() is some(145..=150)  // It's within the noise of the solvent.
 }
 
 // It rises with the gradient, so the hold under the long peak keeps it at 100.
@@ -158,6 +159,12 @@ test "once a peak has ended, a dip doesn't send a compound to waste on a solvent
   run = run_of(List.filled_by(101, at => at) + above.map(signal => 100 + signal), 100)
   expect run.spans() == [(1000, 3010), (3010 + 10 * gap, 3050 + 10 * gap)]
   expect run.director.map().peaks[1].collected == 40
+}
+
+test "nor is a small compound's level top taken for such a solvent, which would have risen by then" {
+  above = List.filled(200, 5000) + [0] + List.filled(10, 60) + List.filled(6, 0)
+  run = run_of(List.filled_by(101, at => at) + above.map(signal => 100 + signal), 100)
+  expect run.spans() == [(1000, 3010), (3010, 3120)]
 }
 
 test "a dip in a second peak doesn't bring back a falling solvent's level from before the first" {
