@@ -1,7 +1,7 @@
 // Directs a fraction collector. The program that owns the hardware reports the pumped volume, the
 // detector's readings and rack changes, and after each round of reports it asks for a new order.
 
-import ./src/collector { Collector, Outlet, Rack }
+import ./src/collector { Collector, Outlet, Rack, Tube }
 import ./src/detector { Detector }
 import ./src/gradient { BadGradient, Blend, Gradient, GradientPoint, are_sorted }
 import ./src/peaks { Detection, Peak, are_kept }
@@ -274,6 +274,31 @@ export fn Director.order(self) -> Order {
       and 1 <= place.position <= rack.tube_count
   }
 
+  // **No tube is wasted.** A peak stays in its tube until only the room for an overrun is left.
+  spec overrun = @settings.plumbing.overrun_volume
+  claim if @tube_in_use() is some(tube) and tube.to - tube.from < tube.capacity - overrun {
+    if any peak in peaks {
+      @is_at_outlet(peak, tube.from) and @is_at_outlet(peak, pumped)
+    } {
+      result.outlet == :tube(tube.place) and result.pump is not :pause_for_tubes
+    }
+  }
+
+  // **Coasting.** What comes out as the pump stops goes where it would if the pump ran. If there's
+  // no tube for it, the last one catches it, unless that's brimming.
+  claim if result.pump is not :pause_for_tubes {
+    (result.outlet is :tube(_)) == any peak in peaks { @is_at_outlet(peak, pumped) }
+  }
+
+  claim if result.pump is :pause_for_tubes {
+    if @tube_in_use() is some(tube) and tube.to - tube.from < tube.capacity {
+      result.outlet == :tube(tube.place)
+        and result.until == min(pumped, tube.from + tube.capacity - overrun)
+    } else {
+      result.outlet is :waste
+    }
+  }
+
   // The tubes that are left are all of the rack's that haven't had any liquid.
   claim result.tubes_left == match @collector.rack {
     some(rack) => rack.tube_count - @collector.tubes.count(tube => tube.place.rack == rack.id)
@@ -297,8 +322,10 @@ export fn Director.order(self) -> Order {
     result.tubes_left == 0 and any peak in peaks { @is_at_outlet(peak, pumped) }
   }
 
+  // After `finish` a reading changes nothing, so a pause for one would never end.
   claim if result.pump is :pause_for_reading {
-    not (@detector.last_read_at is some(last) and pumped - last < @settings.max_unread_volume)
+    not @detector.is_stopped
+      and not (@detector.last_read_at is some(last) and pumped - last < @settings.max_unread_volume)
   }
 
   // A run that has been ended goes on exactly until no peak is left in the tubing.
@@ -380,6 +407,18 @@ export fn Director.baseline(self) -> Signal? { @detector.baseline() }
 // Returns whether the microliter that leaves the outlet at the pumped volume `at` is of this peak.
 spec fn Director.is_at_outlet(self, peak: Peak, at: Int) -> Bool {
   peak.includes(at - @settings.plumbing.tubing_volume)
+}
+
+// Returns the tube that got the latest microliter, if its rack is still there.
+spec fn Director.tube_in_use(self) -> Tube? {
+  if @collector.tubes.last() is some(tube)
+      and tube.to == @collector.pumped
+      and @collector.rack is some(rack)
+      and rack.id == tube.place.rack {
+    tube
+  } else {
+    none
+  }
 }
 
 // **Steady blend.** No report changes the blend if it finds the detector in a peak, or leaves it in
