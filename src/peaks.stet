@@ -23,8 +23,9 @@ pub data Detection {
 pub data Peak {
   start: Volume,
   end: Volume?,
+  // Its highest reading, once spikes are removed. The baseline hasn't been taken off.
   top: Reading,
-  // It was split from the peak before at a valley, so the two compounds are mixed near its start.
+  // It was split from the peak before at a valley, so the compounds may be mixed near its start.
   overlaps_previous: Bool = false,
 }
 
@@ -87,6 +88,7 @@ pub type PeakFinder {
     @peaks.last() is some(peak)
       and peak.end is none
       and peak.top.volume < valley.from <= valley.to <= @latest
+      and Int(peak.top.signal) - valley.signal >= @detection.valley_depth
   }
   claim every pub method { are_kept(old @peaks, @peaks) }
 
@@ -111,6 +113,50 @@ pub fn PeakFinder.push(edit self, reading: Reading) {
   claim if old @solvent.is_in_dip and not (old self).is_in_peak() {
     if (old @baseline).height_of(reading.signal) <= @detection.threshold { @peaks == old @peaks }
   }
+
+  // A peak only starts at a reading that stands out. It overlaps the one before exactly when that
+  // was still open, and then it starts where that one ends.
+  spec count = (old @peaks).size
+  claim if @peaks.size > count {
+    peak = @peaks[count]
+    @peaks.size == count + 1
+      and @baseline.height_of(reading.signal) > @detection.threshold
+      and peak.top == reading
+      and peak.overlaps_previous == (old self).is_in_peak()
+      and if peak.overlaps_previous {
+        @peaks[count - 1].end == peak.start
+      } else {
+        peak.start == old @latest
+      }
+  }
+
+  // An open peak's top is its highest reading.
+  claim if @is_in_peak() and @peaks.size == count {
+    top = (old @peaks)[count - 1].top
+    @peaks[count - 1].top == if reading.signal > top.signal { reading } else { top }
+  }
+
+  // **Valleys.** Once an open peak has fallen by `valley_depth`, its lowest signal since the top is
+  // remembered. It's split exactly when a reading that stands out has risen that far again.
+  claim if @is_in_peak() and @peaks.size == count {
+    top = @peaks[count - 1].top
+    lowest = min(reading.signal, (old @valley)?.signal else reading.signal)
+    @valley?.signal
+      == if top != reading and Int(top.signal) - lowest >= @detection.valley_depth {
+        some(lowest)
+      } else {
+        none
+      }
+  }
+
+  claim if (old self).is_in_peak() {
+    (@peaks.size > count)
+      == (@baseline.height_of(reading.signal) > @detection.threshold
+        and old @valley is some(valley)
+        and Int(reading.signal) - valley.signal >= @detection.valley_depth)
+  }
+
+  claim if @peaks.size > count { @valley is none }
 
   previous = @latest
   @latest = reading.volume
