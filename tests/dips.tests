@@ -174,6 +174,12 @@ test "a dip in a second peak doesn't bring back a falling solvent's level from b
   expect run.spans() == [(990, 3000), (3020, 3050), (3050, 3090)]
 }
 
+// It comes back 20 above where it was expected, which could be a small compound.
+test "the recovery from a dip isn't collected for long if the solvent has turned to rising" {
+  signals = List.filled_by(200, at => (at - 100).abs() + triangle(at, 110, 130, -1000))
+  expect run_of(signals, 100).spans() is [(1290, some(1300..=1500))]
+}
+
 test "two dips with a short recovery between them aren't a step" {
   expect run_of([0, 0, 0, -5, -16, -5, 0, -12, 0], 100).spans().is_empty()
 }
