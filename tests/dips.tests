@@ -321,3 +321,27 @@ test "wherever it comes, the gradient soon moves on, and the next compound is a 
   last = peaks[peaks.size - 1]
   expect last.start == start and last.end == start + 40 and not last.overlaps_previous
 }
+
+// A recovery that's higher than expected may be collected too, for about as long as the solvent was
+// hidden.
+test "and so it does when the solvent changes its drift" (
+  lead: Length,
+  before: Swing?,
+  gap: Gap,
+  dip: Swing,
+) {
+  (first_drift, second_drift) = (each(-1, 0, 1), each(-1, 0, 1))
+  var signals = List.filled(40 + lead, 0)
+  if before is some(swing) { signals += swing.peak().map(signal => 100 * signal) }
+  signals += List.filled(gap, 0) + dip.signals(-100)
+  signals += List.filled(signals.size, 0)
+  start = 10 * (signals.size - 1)
+  signals += [5000, 9000, 4000] + List.filled(20, 0)
+
+  for at, edit signal in signals {
+    signal += first_drift * min(at, 40) + second_drift * max(at - 40, 0)
+  }
+
+  last = run_of(signals, 100).director.map().peaks.last()?.peak else panic("there's no peak")
+  expect last.start == start and last.end == start + 40 and not last.overlaps_previous
+}
