@@ -156,7 +156,7 @@ pub fn Solvent.move_baseline(edit self, edit baseline: Baseline, sample: Sample)
   if settled_from is some(first) {
     // A stretch that falls may be a tail, and a baseline within the noise holds no peak open.
     if reading.signal >= first.signal and baseline.height_of(reading.signal) > @detection.noise() {
-      @regain(edit baseline, reading)
+      @regain(edit baseline, reading, reading.volume - first.volume)
     }
 
     has_stepped_down = max(first.signal, reading.signal) < lowest
@@ -192,13 +192,20 @@ fn Solvent.carried_on(self, from: Reading, volume: Volume) -> Signal {
 }
 
 // Returns where the solvent would be at `volume` if it had kept to its trend, as far as that's
-// still possible. It may have been found lower since it was seen, as when it stood still during a
-// hold.
+// still possible.
 fn Solvent.expected_at(self, volume: Volume) -> Signal {
   proved require volume >= @last_seen.volume and volume >= @last_level.volume
 
-  highest = after_drift(@last_level.signal, @detection.max_drift, volume - @last_level.volume)
-  min(@drifted(@trend, volume), highest)
+  min(@drifted(@trend, volume), @highest_at(volume))
+}
+
+// Returns the highest that the solvent could be at `volume`. It may have been found lower since it
+// was seen, as when it stood still during a hold.
+fn Solvent.highest_at(self, volume: Volume) -> Signal {
+  proved require volume >= @last_seen.volume and volume >= @last_level.volume
+
+  since_level = after_drift(@last_level.signal, @detection.max_drift, volume - @last_level.volume)
+  min(@drifted(@detection.max_drift, volume), since_level)
 }
 
 // Returns the lowest signal that's taken for solvent. After a long peak, the most that drift could
@@ -235,15 +242,22 @@ fn Solvent.bridge_dip(
   if has_settled or is_compound { @is_in_dip = false }
 }
 
-// Lifts the baseline toward a level signal, as far as the solvent is expected to be. A dip that
-// passed for a tail leaves it too low, and creeping alone would never catch a solvent that rises at
-// the full drift. A small compound's top is level too, but not for long, so each lift is only half
-// of the threshold.
-fn Solvent.regain(self, edit baseline: Baseline, reading: Reading) {
+// Lifts the baseline toward a signal that has been level for `distance`. A dip can leave it too
+// low, and creeping alone would never catch a solvent that rises at the full drift. A small
+// compound's top is level too, but not for long, so each lift is small.
+fn Solvent.regain(self, edit baseline: Baseline, reading: Reading, distance: Volume) {
   proved require reading.volume >= @last_seen.volume and reading.volume >= @last_level.volume
 
+  // The dip may have passed for a tail, with the solvent just where it was expected.
+  Reading { volume, signal } = reading
   lifted = baseline.signal() + @detection.threshold.ceil_div(2)
-  baseline.raise_to(i32(min(lifted, min(reading.signal, @expected_at(reading.volume)))))
+  baseline.raise_to(i32(min(lifted, min(signal, @expected_at(volume)))))
+
+  // Or the solvent may have risen more than expected. Only a real dip is worth that risk.
+  if @back_up_at is some(up) and up > @last_level.volume {
+    crept = after_drift(baseline.signal(), @detection.max_drift, distance)
+    baseline.raise_to(min(crept, min(signal, @highest_at(volume))))
+  }
 }
 
 fn Solvent.see(edit self, seen: Reading) {
