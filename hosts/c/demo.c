@@ -77,8 +77,8 @@ static void purify(fractions_Director *director) {
     if (fractions_Director_order(director).gradient_volume >= GRADIENT_END) fractions_Director_finish(director);
 
     fractions_Order order = fractions_Director_order(director);
-    if (order.pump == fractions_Pump_finished) return;
     set_outlet(order.outlet);
+    if (order.pump == fractions_Pump_finished) return;
     set_blend(order.blend, order.is_blend_held);
 
     if (order.pump == fractions_Pump_run) {
