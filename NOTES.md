@@ -11,6 +11,25 @@ SPEC.md is a short brief, so these were decided here.
   clear that difference too. A smaller one goes with the end of the long peak, or partly to waste if
   its top is level, so **rule 9 doesn't hold for it.** To let rule 9 win, such recoveries would have
   to be collected as peaks, even when they're only solvent.
+- **May a dip's recovery be collected, when it could be a small compound?** It is now, so
+  **"the recovery isn't a peak" doesn't hold** in two cases. One is a shallow dip at the end of a
+  peak on a rising solvent, whose bottom is above the solvent's level from before the peak. That
+  reads just like a tail on a solvent that stood still. The other is a solvent that comes back more
+  than the threshold above where it was expected, because it has turned or sped up. Each costs tubes
+  and a hold until the baseline has caught up. Rarely, with heavy noise and a solvent that rises at
+  the full `max_drift`, it doesn't catch up. The alternative is to take these for solvent, and to
+  merge or waste the small compounds that look the same.
+- **Should a small compound on a long peak's tail be kept?** If it only makes the tail level, at a
+  height that drift could explain, the peak ends there and the compound goes to waste, with no dip
+  involved. The map doesn't show it. The alternative is to keep collecting for longer after every
+  peak, with the blend held.
+- **Should there be a way out of a peak that never ends?** A step up, or the recovery from a dip
+  that was level for `settle_volume`, is collected for good if `max_drift` is 0 or the solvent rises
+  that fast. Only `finish` ends it. The alternative is a call that sets the baseline afresh, or a
+  limit on a peak's volume, which could cut off a saturated one.
+- **Should a volume be refused if the caller hasn't asked for the current order?** It's accepted and
+  booked to that order, so a caller that skips `order` gets a wrong map. The alternative is for the
+  caller to report which outlet it really used.
 - **Is a shoulder a peak of its own?** No. Overlapping peaks are split only where the signal dips
   between them.
 - **What if the pump runs past an order?** The liquid is recorded where it really went, even if
@@ -26,11 +45,6 @@ SPEC.md is a short brief, so these were decided here.
   under a peak, it's a dip until it's level, and a compound that comes before then is measured from
   the old level, so it's noticed later. With a `max_drift` of 0, noise under the baseline doesn't
   lower it during a peak either.
-- **What if the signal comes back from a dip above where it was expected?** By more than the
-  threshold, it's collected, since it could be a small compound. If it was solvent that had begun to
-  rise faster than its average so far, that's a step up. It happens now and then if the solvent
-  follows the blend and goes on rising under a peak, since the average includes the holds. Rarely,
-  noise in the measured drift does the same to a solvent that rises at the full `max_drift`.
 
 ## Rules that must always hold
 1. Every microliter that I pump is in exactly one tube or in the waste, and it's the one that was
@@ -55,6 +69,10 @@ SPEC.md is a short brief, so these were decided here.
 - If the baseline steps up, the step is collected as a peak until drift could explain it, so that a
   saturated detector's flat top isn't thrown away. For the same reason, a low, flat peak ends early
   once drift could explain it. A step down is followed as soon as it's level.
+- If the signal is level, not falling, and more than half the threshold above the baseline, the
+  baseline is lifted by half the threshold in each settling volume, up to where the solvent is
+  expected. After a dip it also gains one more `max_drift`, up to the highest that the solvent could
+  be.
 - A dip during a peak, or before it's known to have ended, is collected with that peak. Between
   peaks it goes to waste. A compound that rises out of a dip is measured from the solvent's old
   level, or from where it would have got to if it was rising. That's never higher than it could have

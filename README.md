@@ -33,6 +33,9 @@ settings and a solvent gradient, and then repeat this:
    `until` at most. Otherwise stop the pump, until there's a rack or a reading. The run is over when
    it's `finished`.
 
+Never skip step 3, as by reporting a batch of buffered readings. The library can't tell, and books
+the liquid to orders that you never saw, so the map would be wrong.
+
 `map` works at any time. Free its result with `fractions_drop_TubeMap`, and the Director with
 `fractions_drop_Director`. Use a Director from one thread at a time. A setting that's out of range
 aborts `new`, so call it as the demo does, by `fractions_try_Director_new`.
@@ -43,32 +46,40 @@ aborts `new`, so call it as the demo does, by `fractions_try_Director_new`.
 | `overrun_volume` | The most that the pump can run past `until`, counting polling and coasting. |
 | `threshold` | The height that starts a peak. Make it at least twice the noise, from lowest to highest. |
 | `valley_depth` | The fall and rise that split two peaks. Make it more than the noise. |
-| `max_drift` | The most that the baseline moves in a milliliter. Anything slower is taken for drift, so keep it tight. |
+| `max_drift` | The most that the baseline moves in a milliliter. Anything slower is taken for drift, so keep it tight, but above the real drift. A step up is only worn away by the difference. |
 | `settle_volume` | How long the signal stays level before a peak is over. About a quarter of a peak's width. |
-| `spike_width` | How many readings in a row a bubble can spoil. |
+| `spike_width` | How many readings bubbles can spoil, of any `2 * spike_width + 1` in a row. |
 | `max_unread_volume` | How far the pump may go without a reading. |
 
 The tubing is the library's only time to think. To catch all of a peak's front, `spike_width + 1`
 readings have to fit in it. To cut at the very bottom of a valley, the rise of `valley_depth` has to
 fit as well. A switch that's decided too late is made at once, and the map shows the loss or the
-mixed tube. A tail is cut where noise and drift could explain its fall, so the last few percent of
-a low, long one go to waste, and the map doesn't count them as lost. Compounds that saturate the
-detector are only split if the valley between them is on its scale.
+mixed tube. The switch back to waste is late by as much as `settle_volume` and `spike_width`
+readings exceed the tubing, so a peak's last tubes may hold only solvent.
+
+A tail is cut where noise and drift could explain its fall, so the last few percent of a low, long
+one go to waste, and the map doesn't count them as lost. **So can all of a small compound on that
+tail,** if it only makes the tail level, at a height that drift under the peak could explain.
+Compounds that saturate the detector are only split if the valley between them is on its scale.
 
 A dip below the baseline, such as a solvent front's or a long bubble's, lowers the baseline by no
-more than drift could, and the recovery from it isn't a peak. A bubble that long in the middle of a
-peak splits it, as a valley does. **A dip that stays level for `settle_volume` can't be told from a
-step down.** The baseline follows it, and the recovery is then a step up, which is collected with
-the blend held until drift could explain it. With a `max_drift` of 0, that's never. So make
-`settle_volume` longer than the flat bottom of any dip.
+more than drift could, and the recovery from it isn't a peak, with two exceptions. A shallow dip at
+the end of a peak can pass for its tail, and a solvent that has begun to rise faster can come back
+higher than expected. Either recovery looks like a small compound, and is collected as a peak until
+the baseline has caught up.
+
+A long bubble in the middle of a peak splits it, as a valley does. **A dip that stays level for
+`settle_volume` can't be told from a step down.** The baseline follows it, and the recovery is then
+a step up, which is collected with the blend held until drift could explain it. With a `max_drift`
+of 0, that's never. So make `settle_volume` longer than the flat bottom of any dip.
 
 **Right after a long peak, a dip can hide a small compound,** if the solvent's drift under that peak
 could explain its height. It then goes with the end of that peak, and isn't given one of its own.
 If it's so wide that its top is level, the rest of it goes to waste. NOTES.md says why.
 
 ## What's proved
-Here a peak means one that the library has found so far. Where a peak starts, ends or is split is
-only tested. The released header lists each call's claims, and all of them are proved.
+Here a peak means one that the library has found so far. Where a peak ends, and where in a valley
+it's cut, are only tested. The released header lists each call's claims, and all of them are proved.
 
 **The liquid and the tubes**
 - Each pumped microliter is booked to exactly one tube or to the waste, as was ordered.
@@ -77,6 +88,11 @@ only tested. The released header lists each call's claims, and all of them are p
   peak one tubing volume earlier. So a peak with no tube to go to stops the pump.
 - The pump is never told to run a peak into a tube that holds anything else, or that isn't in the
   rack. A tube that the outlet has left for other liquid is never filled again.
+- A peak stays in the tube that was started for it until only `overrun_volume` of room is left, or
+  the rack is taken away.
+- During a pause for tubes, the outlet stays over the tube that's in use unless that's brimming, to
+  catch what the pump coasts. In any other pause it's over a tube exactly when a peak is at the
+  outlet.
 - A rack's tubes are used in order, and `tubes_left` is the number that have had no liquid.
 - A rack is accepted exactly when it has a tube, its tubes hold more than `overrun_volume` and at
   most `max_volume`, and it still has every tube that was filled under its id, at the same size.
@@ -88,7 +104,7 @@ only tested. The released header lists each call's claims, and all of them are p
   `max_unread_volume` past the last. After that it only runs until no peak is left in the tubing,
   and the run is finished exactly then.
 - The pump is only paused for tubes while a peak is at the outlet and the rack has none left, and
-  only paused for a reading when one is due.
+  only paused for a reading when one is due, which is never after `finish`.
 - The ordered blend doesn't change from when a peak is noticed until it's known to have ended.
 - The blend is the gradient's, rounded toward the point before. The gradient moves on by just what's
   pumped outside holds.
@@ -100,12 +116,20 @@ only tested. The released header lists each call's claims, and all of them are p
 - The spike filter gives the median of `2 * spike_width + 1` readings, at the middle one's volume.
   If all of those are above the baseline by more than the threshold, a peak is open.
 
-The rest are each about one filtered reading, and may be out by 1 for rounding. They take three
-things as given, which are only tested: the volume since the reading before, whether the signal has
-been level for `settle_volume`, and where the solvent was last seen.
+- A peak only starts at a filtered reading that's above the baseline by more than the threshold. It
+  starts from the reading before, or if it `overlaps_previous`, where the open peak then ends.
+- An open peak's `top` is the highest filtered reading since it was noticed. It's split exactly when
+  the signal has fallen from there by `valley_depth`, and then risen as far, to above the threshold.
+
+The rest are each about how one filtered reading moves the baseline, and may be out by 1 for
+rounding. They take these as given, which are only tested: that nothing else moves the baseline, the
+volume since the reading before, whether a peak is open, whether the signal has been level for
+`settle_volume`, and where the solvent was last seen and which way it was going.
 - Away from peaks and dips, the baseline keeps up with any change that drift could explain.
 - A reading never takes the baseline higher than drift could have since the reading before, or since
   the solvent was last seen. Unless the signal is level, the same goes for lower.
+- Between peaks, a level signal lowers it no faster than drift, or else no further than where that
+  stretch began, less what a falling solvent could have lost since.
 - Unless the signal is level, a reading is taken for a dip if it's below both the baseline and the
   solvent's last level by more than drift and half the threshold. If the solvent wasn't falling,
   more than the threshold is enough.
@@ -124,8 +148,8 @@ been level for `settle_volume`, and where the solvent was last seen.
   tube and costs no compound, within the limits above. The tests use worked examples, and made-up
   chromatograms with noise, drift, bubbles, dips, tailing peaks, a saturated detector, and a solvent
   that follows the blend. None is from a real instrument.
-- Each peak's `top` and `overlaps_previous`.
-- That the outlet stays over the last tube during a pause, to catch what the pump coasts.
+- That a peak ever ends, and that the baseline catches up after a dip.
+- That the readings in which peaks are found are exactly the spike filter's.
 - Calls from C, including a run of 200 liters and 100,000 peaks with a pump that overruns.
 - That a report which is added later has the claims that all reports share (test/header.sh).
 

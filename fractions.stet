@@ -16,7 +16,8 @@ must not panic
 pub data Settings {
   plumbing: Plumbing,
   detection: Detection,
-  // A spike that lasts up to this many readings is ignored. Peaks are noticed that much later.
+  // Spikes are ignored if they spoil at most this many of any `2 * spike_width + 1` readings in a
+  // row. Peaks are noticed this many readings later.
   spike_width: SpikeWidth,
   // The most microliters that may be pumped without a reading, so that a dead detector pauses the
   // run and doesn't send it all to the waste.
@@ -88,7 +89,8 @@ export fn Director.new(settings: Settings, gradient: [GradientPoint]) -> Directo
 }
 
 // Reports the microliters that have been pumped since the run began. The new liquid is booked to
-// the outlet of the standing order, so report this first whenever the pump has moved.
+// the outlet of the standing order, so report this first whenever the pump has moved. The standing
+// order is what `order` would return now, so ask for it and obey it between any two volumes.
 export fn Director.report_volume(edit self, pumped: Int) fails Refusal {
   claim fails == not (old @collector.pumped <= pumped <= max_volume)
   claim (fails :volume_went_back) == (pumped < old @collector.pumped)
