@@ -21,8 +21,10 @@ pub type Detector {
   claim if @is_stopped { not @is_in_peak() }
   claim if not @is_stopped and @finder is some(finder) {
     @last_read_at is some(last)
-      and finder.latest <= last
-      and every i in @filter.width..@filter.window.size { finder.latest < @filter.window[i].volume }
+      and finder.latest.volume <= last
+      and every i in @filter.width..@filter.window.size {
+        finder.latest.volume < @filter.window[i].volume
+      }
   }
   claim every pub method { are_kept((old self).peaks(), @peaks()) }
 

@@ -69,7 +69,8 @@ pub type PeakFinder {
   pub readonly detection: Detection,
   pub readonly baseline: Baseline,
   solvent: Solvent,
-  pub readonly latest: Volume,
+  // The latest reading. `cut_off` stretches it to where the run ended.
+  pub readonly latest: Reading,
   // The first reading of the stretch that has been level so far.
   level_from: Reading,
   pub readonly peaks: List<Peak> = [],
@@ -78,16 +79,16 @@ pub type PeakFinder {
 }
   claim are_in_order(@peaks)
   claim @solvent.detection == @detection
-  claim @solvent.last_seen.volume <= @latest and @solvent.last_level.volume <= @latest
-  claim @level_from.volume <= @latest
-  claim every peak in @peaks { peak.start < peak.top.volume <= @latest }
+  claim @solvent.last_seen.volume <= @latest.volume and @solvent.last_level.volume <= @latest.volume
+  claim @level_from.volume <= @latest.volume
+  claim every peak in @peaks { peak.start < peak.top.volume <= @latest.volume }
   claim every peak in @peaks {
-    if peak.end is some(end) { peak.top.volume <= end <= @latest }
+    if peak.end is some(end) { peak.top.volume <= end <= @latest.volume }
   }
   claim if @valley is some(valley) {
     @peaks.last() is some(peak)
       and peak.end is none
-      and peak.top.volume < valley.from <= valley.to <= @latest
+      and peak.top.volume < valley.from <= valley.to <= @latest.volume
       and Int(peak.top.signal) - valley.signal >= @detection.valley_depth
   }
   claim every pub method { are_kept(old @peaks, @peaks) }
@@ -96,14 +97,14 @@ pub type PeakFinder {
 pub fn PeakFinder.new(detection: Detection, first: Reading) -> PeakFinder {
   baseline = Baseline.at(first.signal)
   solvent = Solvent.new(detection, first)
-  PeakFinder { detection, baseline, solvent, latest: first.volume, level_from: first }
+  PeakFinder { detection, baseline, solvent, latest: first, level_from: first }
 }
 
 pub fn PeakFinder.is_in_peak(self) -> Bool { @peaks.last() is some(peak) and peak.end is none }
 
 pub fn PeakFinder.push(edit self, reading: Reading) {
-  proved require reading.volume > @latest
-  claim @latest == reading.volume
+  proved require reading.volume > @latest.volume
+  claim @latest == reading
 
   // A signal that stands out from the baseline is never passed over.
   claim if @baseline.height_of(reading.signal) > @detection.threshold { @is_in_peak() }
@@ -126,7 +127,7 @@ pub fn PeakFinder.push(edit self, reading: Reading) {
       and if peak.overlaps_previous {
         @peaks[count - 1].end == peak.start
       } else {
-        peak.start == old @latest
+        peak.start == old @latest.volume
       }
   }
 
@@ -158,8 +159,8 @@ pub fn PeakFinder.push(edit self, reading: Reading) {
 
   claim if @peaks.size > count { @valley is none }
 
-  previous = @latest
-  @latest = reading.volume
+  previous = @latest.volume
+  @latest = reading
   settled_from = @track_level(reading)
   distance = reading.volume - previous
   sample = Sample { reading, distance, settled_from, is_in_peak: @is_in_peak() }
@@ -183,9 +184,9 @@ pub fn PeakFinder.push(edit self, reading: Reading) {
 
 // Ends any open peak at the volume `at`, whatever the signal is.
 pub fn PeakFinder.cut_off(edit self, at: Volume) {
-  proved require at >= @latest
+  proved require at >= @latest.volume
 
-  @latest = at
+  @latest.volume = at
   if @is_in_peak() { @end_peak(at) }
 }
 
@@ -194,7 +195,7 @@ pub fn Detection.noise(self) -> Int { @threshold / 2 }
 
 // Each time that the signal has been level for the settling volume, returns where that began.
 fn PeakFinder.track_level(edit self, reading: Reading) -> Reading? {
-  proved require reading.volume == @latest
+  proved require reading.volume == @latest.volume
 
   first = @level_from
   is_still_level = is_level(first, reading, @detection.noise(), @detection.max_drift)
@@ -213,7 +214,8 @@ fn PeakFinder.valley_before(self, reading: Reading) -> Volume? {
 }
 
 fn PeakFinder.follow_peak(edit self, reading: Reading) {
-  proved require @is_in_peak() and @peaks[@peaks.size - 1].top.volume < reading.volume == @latest
+  proved require @is_in_peak()
+    and @peaks[@peaks.size - 1].top.volume < reading.volume == @latest.volume
 
   last = @peaks.size - 1
   fall = Int(@peaks[last].top.signal) - reading.signal
@@ -228,7 +230,7 @@ fn PeakFinder.follow_peak(edit self, reading: Reading) {
 }
 
 fn PeakFinder.end_peak(edit self, at: Volume) {
-  proved require @is_in_peak() and at <= @latest
+  proved require @is_in_peak() and at <= @latest.volume
 
   @valley = none
   edit peak = @peaks[@peaks.size - 1]
