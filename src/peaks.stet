@@ -27,6 +27,8 @@ pub data Peak {
   top: Reading,
   // It was split from the peak before at a valley, so the compounds may be mixed near its start.
   overlaps_previous: Bool = false,
+  // A zero ended it, so its compound may have gone on into the waste.
+  was_ended_by_zero: Bool = false,
 }
 
 // Returns whether all of the peak passed the detector before the microliter `at`.
@@ -188,6 +190,17 @@ pub fn PeakFinder.cut_off(edit self, at: Volume) {
 
   @latest.volume = at
   if @is_in_peak() { @end_peak(at) }
+}
+
+// Takes the latest reading for solvent alone. Any open peak ends there, and all but the peaks is
+// forgotten.
+pub fn PeakFinder.zero(edit self) {
+  if @is_in_peak() {
+    @end_peak(@latest.volume)
+    @peaks[@peaks.size - 1].was_ended_by_zero = true
+  }
+
+  self = PeakFinder { ..PeakFinder.new(@detection, @latest), peaks: replace(edit @peaks, []) }
 }
 
 // The most that the signal may wander while it counts as level.

@@ -95,3 +95,37 @@ test "a peak of any height is split from its neighbors, however many there are" 
   expect peaks.map(peak => Int(peak.top.signal) - 120) == tops.map(top => Int(top))
   for index, peak in peaks { expect peak.start == 20 * index }
 }
+
+// Zeroes at the last of the signals `before`, and goes on reading.
+fn zeroed_between(before: [Int], after: [Int], settings: Detection = detection) -> PeakFinder {
+  var finder = finder_after(before, settings)
+  finder.zero()
+  for signal in after {
+    finder.push(Reading { volume: finder.latest.volume + 10, signal: i32(signal) })
+  }
+
+  finder
+}
+
+test "a zero ends the open peak at the latest reading, which becomes the baseline" {
+  finder = zeroed_between([0, 0, 50, 90, 80], [])
+  top = Reading { volume: 30, signal: 90 }
+  expect finder.peaks == [Peak { start: 10, end: 40, top, was_ended_by_zero: true }]
+  expect finder.baseline.signal() == 80
+}
+
+test "a zero leaves a peak that has ended as it was" {
+  signals = [0, 90, 0, 0, 0, -7]
+  finder = zeroed_between(signals, [])
+  expect finder.peaks == finder_after(signals).peaks and finder.baseline.signal() == -7
+}
+
+test "a zero in a valley forgets it, so the next peak doesn't overlap" {
+  peaks = zeroed_between([0, 90, 40], [55, 200]).peaks
+  expect peaks.map(peak => (peak.start, peak.end, peak.overlaps_previous, peak.was_ended_by_zero))
+    == [(0, 20, false, true), (20, none, false, false)]
+}
+
+test "a zero forgets a dip, and the level from before it" {
+  expect zeroed_between([0, 0, -100], [-100, -60]).peaks.map(peak => peak.start) == [30]
+}
