@@ -1,5 +1,6 @@
 // Directs a fraction collector. The program that owns the hardware reports the pumped volume, the
-// detector's readings and rack changes, and after each round of reports it asks for a new order.
+// detector's readings, rack changes and the operator's zeros, and after each round of reports it
+// asks for a new order.
 
 import ./src/collector { Collector, Outlet, Rack, Tube }
 import ./src/detector { Detector }
@@ -49,6 +50,10 @@ pub type Refusal =
   | unusable_rack
   // The rack was here before, and now lacks the tubes that were filled then.
   | rack_differs
+  // A zero has to wait for the first `2 * spike_width + 1` readings.
+  | no_filtered_reading
+  // A zero came after `finish`.
+  | after_finish
 
 // One run of a column, starting at a pumped volume of 0, with no rack.
 pub type Director {
@@ -179,6 +184,24 @@ export fn Director.report_reading(edit self, signal: Signal) {
   }
 
   @detector.push(Reading { volume: @collector.pumped, signal })
+}
+
+// Reports that the latest reading to have come out of the spike filter is plain solvent. That's the
+// one from `spike_width` readings ago. It becomes the baseline, any open peak ends at its volume,
+// and peaks are then found as if the run had begun with it. If it was really a compound's, the rest
+// of that compound goes to waste.
+export fn Director.zero(edit self) fails Refusal {
+  claim (fails :after_finish) == old @detector.is_stopped
+  claim (fails :no_filtered_reading)
+    == (not old @detector.is_stopped and (old self).baseline() is none)
+  claim succeeds == (not old @detector.is_stopped and (old self).baseline() is not none)
+  claim if fails { identical(self, old self) }
+  claim identical(self, Director { ..old self, detector: @detector })
+  claim @keeps_blend_steady(old self)
+  claim @keeps_peaks(old self)
+
+  if @detector.is_stopped { fail :after_finish }
+  if not @detector.zero() { fail :no_filtered_reading }
 }
 
 // Reports that a rack is now under the outlet, in place of any other. Each of its tubes holds

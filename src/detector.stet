@@ -61,6 +61,16 @@ pub fn Detector.push(edit self, reading: Reading) {
   }
 }
 
+// Takes the filter's latest reading for solvent alone, or returns false if there hasn't been one.
+// The readings that the filter still holds are kept.
+pub fn Detector.zero(edit self) -> Bool {
+  proved require not @is_stopped
+
+  edit finder = @finder else return false
+  finder.zero()
+  true
+}
+
 // Ends any open peak at the volume `at`, and ignores all later readings.
 pub fn Detector.stop(edit self, at: Volume) {
   proved require if @last_read_at is some(last) { last <= at }
