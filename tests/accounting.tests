@@ -10,7 +10,15 @@ import ../src/routing { Plumbing }
 import ../src/tube_map { TubeMap }
 
 type Small = Int where 0 <= it <= 3
-type Step = pump(Small, Small) | overrun(Small) | run_away(Small) | load(Small) | unload | finish
+
+type Step =
+  | pump(Small, Small)
+  | overrun(Small)
+  | run_away(Small)
+  | load(Small)
+  | unload
+  | zero
+  | finish
 
 const overrun_volume = 3
 const capacity = 12
@@ -59,6 +67,7 @@ fn Lab.take_step(edit self, step: Step) {
     }
     :load(id) => @director.load_rack(id, 3, capacity)
     :unload => @director.remove_rack()
+    :zero => @director.zero() catch :no_filtered_reading | :after_finish {}
     :finish => @director.finish()
   }
 }
@@ -109,8 +118,10 @@ test "the map agrees with every microliter" (tubing: Small, is_filtered: Bool, s
 
 test "and so it does in a long run through many racks" (tubing: Small, seed: u32) {
   var lab = Lab(7 * tubing, 0), rng = random.new(seed)
+  has_zeros = each(false, true)
   for step in 1..=60 {
     lab.take_step(:pump(rng.below(4), rng.below(4)))
+    if has_zeros and rng.below(4) == 0 { lab.take_step(:zero) }
     lab.take_step(:overrun(rng.below(4)))
     if lab.director.order().pump is :pause_for_tubes { lab.director.load_rack(step, 3, capacity) }
   }

@@ -63,7 +63,11 @@ type Conditions {
   // If this is set, the solvent doesn't drift by itself. Its signal follows the blend that was
   // ordered this many microliters earlier, and so it stands still for as long as each hold lasts.
   dwell_volume: Int? = none,
+  step: Step? = none,
 }
+
+// The solvent's signal jumps at the volume `at`, and the operator zeroes at `zero_at`.
+type Step { at: Int, height: Int, zero_at: Int }
 
 // Returns the solvent's signal at the latest reading, given the blend that was ordered at each.
 // Either way it changes by `drift` in a milliliter while the gradient is moving.
@@ -103,9 +107,11 @@ fn purify(
         var signal = F64(conditions.solvent(drift, blends) + rng.below(21) - 10)
         for compound in mixture { signal += compound.signal_at(pumped) }
         for dip in conditions.dips { signal += dip.signal_at(pumped) }
+        if conditions.step is some(step) and pumped >= step.at { signal += F64(step.height) }
         if pumped % bubble_interval == 0 { signal += F64(rng.below(20_000) - 10_000) }
         signal = min(signal, F64(conditions.full_scale))
         director.report_reading(i32(signal.to_int() else panic("the signal isn't finite")))
+        if conditions.step?.zero_at == pumped { director.zero() }
       }
     }
   }
@@ -371,4 +377,20 @@ test "and one that drift could explain is still collected" (seed: u32, dwell_vol
   var collected = 0.0
   for mapped in map.tubes { collected += small.amount(mapped.tube.from, mapped.tube.to) }
   expect collected >= 0.7 * small.amount(0, run_volume)
+}
+
+test "a zero on a noisy step ends it, and the compounds after it are recovered" (seed: u32) {
+  var rng = random.new(seed)
+  zero_at = 4000 + reading_interval * rng.below(100)
+  step = Step { at: 3000, height: 500 + rng.below(5000), zero_at }
+  mixture = [12_000, 21_000].map(center => {
+    Compound { center, width: 200 + rng.below(400), height: 2000 + rng.below(50_000) }
+  })
+
+  map = purify(mixture, edit rng, Conditions { step })
+  expect map.peaks.map(found => found.peak.was_ended_by_zero) == [true, false, false]
+  expect map.peaks[0].peak.end == zero_at - settings.spike_width * reading_interval
+  for index, compound in mixture {
+    expect compound.amount_in_peak(map, index + 1) >= 0.98 * compound.amount(0, run_volume)
+  }
 }

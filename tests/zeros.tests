@@ -16,7 +16,7 @@ const settings = Settings {
 const filtered = Settings { ..settings, spike_width: 1 }
 
 // The signals are 10 µL apart, and the last one repeats.
-type Run { director: Director, signals: List<Int>, pumped: Int = 0 }
+type Run { director: Director, settings: Settings, signals: List<Int>, pumped: Int = 0 }
 
 fn Run.new(
   signals: [Int],
@@ -26,7 +26,7 @@ fn Run.new(
 ) -> Run {
   var director = Director.new(chosen, [GradientPoint { volume: 0, blend: 0 }])
   director.load_rack(1, tube_count, capacity)
-  Run { director, signals }
+  Run { director, settings: chosen, signals }
 }
 
 // Obeys every order until `volume` has been pumped, and any reading there has been reported.
@@ -186,4 +186,95 @@ test "and after `finish`, whether or not one has come" {
   before = (run.director.order(), run.director.baseline(), run.director.map())
   expect run.director.zero() fails :after_finish
   expect (run.director.order(), run.director.baseline(), run.director.map()) == before
+}
+
+// A stretch of readings that changes steadily, after a jump. These make peaks, valleys, dips, steps
+// and drift, and the gentle ones make noise.
+type Stretch { jump: i8, is_gentle: Bool, slope: Slope, length: Length }
+type Slope = Int where -2 <= it <= 2
+type Length = Int where 1 <= it <= 12
+type Width = Int where 0 <= it <= 2
+
+fn signals_of(stretches: [Stretch], start: Int) -> List<Int> {
+  var signals = List<Int>(), signal = start
+  for stretch in stretches {
+    signal += if stretch.is_gentle { stretch.jump / 16 } else { stretch.jump }
+    for _ in 0..stretch.length {
+      signal += stretch.slope
+      signals.push(signal)
+    }
+  }
+
+  signals
+}
+
+// Returns a run that has just read the last of these stretches, with its filter full.
+fn run_through(stretches: [Stretch], spike_width: Width) -> Run {
+  detection = Detection { ..settings.detection, max_drift: each(0, 100, 1000) }
+  signals = List.filled(2 * spike_width + 1, 0) + signals_of(stretches, 0)
+  var run = Run(signals, Settings { ..settings, detection, spike_width }, tube_count: 1_000_000)
+  run.pump_to(10 * (signals.size - 1))
+  run
+}
+
+test "whatever came before, solvent at the zeroed level goes to waste, and the gradient moves on" (
+  before: List<Stretch>,
+  spike_width: Width,
+) {
+  // The last signal repeats, and the zero comes as soon as that's out of the filter.
+  var run = run_through(before, spike_width)
+  zeroed_at = run.pumped
+  run.zero_at(zeroed_at + 10 * spike_width)
+  (peaks, held_volume) = (run.peaks(), run.pumped - run.gradient_volume())
+
+  run.pump_to(zeroed_at + 500)
+  expect run.peaks() == peaks and run.gradient_volume() == run.pumped - held_volume
+  expect run.director.map().tubes.all(mapped => mapped.tube.to <= zeroed_at + 35)
+}
+
+test "a zero changes no tube and no peak that has ended, and a second one changes nothing" (
+  before: List<Stretch>,
+  spike_width: Width,
+) {
+  var run = run_through(before, spike_width)
+  (tubes, was) = (run.tubes(), run.director.map())
+  run.director.zero()
+  now = run.director.map()
+  expect run.tubes() == tubes and now.waste == was.waste and now.peaks.size == was.peaks.size
+  for index, found in was.peaks {
+    if found.peak.end is not none { expect now.peaks[index] == found }
+    expect now.peaks[index].peak.was_ended_by_zero == (found.peak.end is none)
+  }
+
+  (order, baseline) = (run.director.order(), run.director.baseline())
+  run.director.zero()
+  expect (run.director.order(), run.director.baseline(), run.director.map())
+    == (order, baseline, now)
+}
+
+test "after a zero, peaks are found as in a run whose first filtered reading was that one" (
+  before: List<Stretch>,
+  after: List<Stretch>,
+  spike_width: Width,
+) {
+  var run = run_through(before, spike_width)
+  run.director.zero()
+  earlier = run.director.map().peaks.size
+
+  // This run gets its first reading so late that it has only just filled its filter by now.
+  first = run.signals.size - 1
+  run.signals += signals_of(after, run.signals[first])
+  var fresh = Run(run.signals, run.settings, tube_count: 1_000_000)
+  fresh.pumped = run.pumped - 20 * spike_width
+  fresh.director.report_volume(fresh.pumped)
+
+  for index in first..run.signals.size {
+    run.pump_to(10 * index)
+    fresh.pump_to(10 * index)
+    expect run.director.baseline() == fresh.director.baseline()
+    expect run.director.order().is_blend_held == fresh.director.order().is_blend_held
+  }
+
+  expect run.director.map().peaks[earlier..].map(found => found.peak)
+    == fresh.director.map().peaks.map(found => found.peak)
 }
