@@ -1,4 +1,4 @@
-// Tests what only the built library shows: bad values from C, and a very long run.
+// Tests what only the built library shows: bad values from C, and very long runs.
 #include <stdio.h>
 #include <stdlib.h>
 #include "fractions.h"
@@ -122,8 +122,41 @@ static void test_long_run_with_a_polled_pump(void) {
 
   for (size_t i = 0; i < map.peaks.size; i++) {
     const fractions_MappedPeak *found = &map.peaks.data[i];
-    EXPECT(found->peak.overlaps_previous == (i % 2 == 1));
+    EXPECT(found->peak.overlaps_previous == (i % 2 == 1) && !found->peak.was_ended_by_zero);
     EXPECT(found->wasted <= settings.plumbing.overrun_volume);
+  }
+
+  fractions_drop_TubeMap(&map);
+  fractions_drop_Director(&director);
+}
+
+// The solvent steps up every 400 µL, and each step is zeroed 200 µL later. This would take minutes
+// if a zero went through all of the earlier peaks.
+static void test_long_run_with_zeros(void) {
+  enum { STEPS = 500000, HEIGHT = 500 };
+  fractions_Director director = new_director();
+  EXPECT(is_refused(fractions_Director_zero(&director), fractions_Refusal_no_filtered_reading));
+  EXPECT(is_accepted(fractions_Director_load_rack(&director, 1, STEPS, 500)));
+
+  for (int64_t pumped = 0; pumped < 400 * (STEPS + 2); pumped += POLL) {
+    int64_t step = pumped / 400 < STEPS ? pumped / 400 : STEPS;
+    EXPECT(is_accepted(fractions_Director_report_volume(&director, pumped)));
+    fractions_Director_report_reading(&director, (int32_t)(HEIGHT * step));
+    if (pumped % 400 == 200) EXPECT(is_accepted(fractions_Director_zero(&director)));
+
+    fractions_Order order = fractions_Director_order(&director);
+    EXPECT(order.pump == fractions_Pump_run && order.until >= pumped + POLL);
+    if (pumped % 400 >= 200) EXPECT(!order.is_blend_held);
+  }
+
+  fractions_Director_finish(&director);
+  EXPECT(is_refused(fractions_Director_zero(&director), fractions_Refusal_after_finish));
+
+  fractions_TubeMap map = fractions_Director_map(&director);
+  EXPECT(map.peaks.size == STEPS && map.tubes.size == STEPS);
+  for (size_t i = 0; i < map.peaks.size; i++) {
+    const fractions_MappedPeak *found = &map.peaks.data[i];
+    EXPECT(found->peak.was_ended_by_zero && found->collected == 200 && found->wasted == 0);
   }
 
   fractions_drop_TubeMap(&map);
@@ -134,4 +167,5 @@ int main(void) {
   test_bad_settings();
   test_extreme_reports();
   test_long_run_with_a_polled_pump();
+  test_long_run_with_zeros();
 }
