@@ -5,7 +5,7 @@
 import ./src/collector { Collector, Outlet, Rack, Tube }
 import ./src/detector { Detector }
 import ./src/gradient { BadGradient, Blend, Gradient, GradientPoint, are_sorted }
-import ./src/peaks { Detection, Peak, are_kept }
+import ./src/peaks { Detection, Peak, are_kept, have_same_zeros }
 import ./src/routing { Plumbing, Route, route }
 import ./src/spikes { SpikeWidth }
 import ./src/tube_map { TubeMap, microliters_of, tube_map }
@@ -84,7 +84,10 @@ export fn Director.new(settings: Settings, gradient: [GradientPoint]) -> Directo
     result.collector.pumped == 0 and result.collector.rack is none
   }
 
-  claim if succeeds { result.detector.peaks().is_empty() }
+  claim if succeeds {
+    result.detector.peaks().is_empty() and result.baseline() is none
+  }
+
   claim if succeeds {
     result.detector.last_read_at is none and not result.detector.is_stopped
   }
@@ -183,6 +186,19 @@ export fn Director.report_reading(edit self, signal: Signal) {
     @detector.filter.window == recent[max(0, recent.size - 2 * @settings.spike_width)..]
   }
 
+  // The filtered reading that a zero would take is their median, at the middle one's volume.
+  spec width = (old @settings).spike_width
+  claim if counts and is_filter_full {
+    @detector.latest_filtered() is some(filtered)
+      and filtered.volume == recent[width].volume
+      and recent.count(other => other.signal < filtered.signal) <= width
+      and recent.count(other => other.signal > filtered.signal) <= width
+  } else {
+    @detector.latest_filtered() == (old @detector).latest_filtered()
+  }
+
+  claim have_same_zeros((old @detector).peaks(), @detector.peaks())
+
   @detector.push(Reading { volume: @collector.pumped, signal })
 }
 
@@ -199,6 +215,31 @@ export fn Director.zero(edit self) fails Refusal {
   claim identical(self, Director { ..old self, detector: @detector })
   claim @keeps_blend_steady(old self)
   claim @keeps_peaks(old self)
+
+  // The baseline is the filtered reading's signal, and an open peak ends at its volume. No other
+  // peak changes.
+  claim if succeeds {
+    (old @detector).latest_filtered() is some(filtered)
+      and @baseline() == filtered.signal
+      and @detector.peaks() == (old @detector).peaks().map(peak => {
+        if peak.end is none {
+          Peak { ..peak, end: filtered.volume, was_ended_by_zero: true }
+        } else {
+          peak
+        }
+      })
+  }
+
+  claim if succeeds { not @order().is_blend_held }
+
+  // It isn't a reading, and the filter keeps the ones that it holds.
+  claim @detector.last_read_at == old @detector.last_read_at
+    and @detector.filter.window == old @detector.filter.window
+    and @detector.latest_filtered() == (old @detector).latest_filtered()
+
+  // Dips, drift and valleys are forgotten, so a second zero changes nothing.
+  claim if succeeds { @detector.is_zeroed() }
+  claim if (old @detector).is_zeroed() { identical(self, old self) }
 
   if @detector.is_stopped { fail :after_finish }
   if not @detector.zero() { fail :no_filtered_reading }

@@ -46,6 +46,11 @@ pub fn Detector.is_in_peak(self) -> Bool {
 
 pub fn Detector.baseline(self) -> Signal? { @finder?.baseline.signal() }
 
+// Returns the latest reading to have come out of the filter, until the detector is stopped.
+pub spec fn Detector.latest_filtered(self) -> Reading? { @finder?.latest }
+
+pub spec fn Detector.is_zeroed(self) -> Bool { @finder is some(finder) and finder.is_zeroed() }
+
 // Only the first reading at each volume counts. While the pump stands still the detector sees the
 // same liquid again and again, and a bubble that's stuck there would outlast the filter.
 pub fn Detector.push(edit self, reading: Reading) {

@@ -64,6 +64,13 @@ pub spec fn are_kept(earlier: [Peak], later: [Peak]) -> Bool {
   }
 }
 
+// Only a zero marks a peak as ended by one. So after any other report, the marks are the old ones.
+pub spec fn have_same_zeros(earlier: [Peak], later: [Peak]) -> Bool {
+  every index, now in later {
+    now.was_ended_by_zero == (index < earlier.size and earlier[index].was_ended_by_zero)
+  }
+}
+
 // The lowest signal since a peak's top, and the first and last readings that had it.
 type Valley { signal: Signal, from: Volume, to: Volume }
 
@@ -87,6 +94,9 @@ pub type PeakFinder {
   claim every peak in @peaks {
     if peak.end is some(end) { peak.top.volume <= end <= @latest.volume }
   }
+  claim every peak in @peaks {
+    if peak.was_ended_by_zero { peak.end is not none }
+  }
   claim if @valley is some(valley) {
     @peaks.last() is some(peak)
       and peak.end is none
@@ -104,9 +114,20 @@ pub fn PeakFinder.new(detection: Detection, first: Reading) -> PeakFinder {
 
 pub fn PeakFinder.is_in_peak(self) -> Bool { @peaks.last() is some(peak) and peak.end is none }
 
+// Apart from the peaks that have ended, it's just as if the latest reading had been the first.
+pub spec fn PeakFinder.is_zeroed(self) -> Bool {
+  fresh = PeakFinder.new(@detection, @latest)
+  not @is_in_peak()
+    and @baseline == fresh.baseline
+    and @solvent == fresh.solvent
+    and @level_from == fresh.level_from
+    and @valley == fresh.valley
+}
+
 pub fn PeakFinder.push(edit self, reading: Reading) {
   proved require reading.volume > @latest.volume
   claim @latest == reading
+  claim have_same_zeros(old @peaks, @peaks)
 
   // A signal that stands out from the baseline is never passed over.
   claim if @baseline.height_of(reading.signal) > @detection.threshold { @is_in_peak() }
