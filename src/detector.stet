@@ -13,6 +13,7 @@ pub type Detector {
   pub readonly is_stopped: Bool = false,
 }
   claim if @finder is some(finder) { finder.detection == @detection }
+  claim if @finder is not none { @filter.window.size == 2 * @filter.width }
   // Readings reach the finder in order of volume.
   claim every j in 0..@filter.window.size {
     every i in 0..j { @filter.window[i].volume < @filter.window[j].volume }
@@ -50,6 +51,13 @@ pub fn Detector.baseline(self) -> Signal? { @finder?.baseline.signal() }
 pub spec fn Detector.latest_filtered(self) -> Reading? { @finder?.latest }
 
 pub spec fn Detector.is_zeroed(self) -> Bool { @finder is some(finder) and finder.is_zeroed() }
+
+// The finder rests at this signal, and the readings that are yet to be filtered are at it too.
+pub spec fn Detector.rests_at(self, signal: Signal) -> Bool {
+  @finder is some(finder)
+    and finder.rests_at(signal)
+    and every i in @filter.width..@filter.window.size { @filter.window[i].signal == signal }
+}
 
 // Only the first reading at each volume counts. While the pump stands still the detector sees the
 // same liquid again and again, and a bubble that's stuck there would outlast the filter.

@@ -124,10 +124,21 @@ pub spec fn PeakFinder.is_zeroed(self) -> Bool {
     and @valley == fresh.valley
 }
 
+// Since the start or a zero, nothing has been seen but solvent at this signal.
+pub spec fn PeakFinder.rests_at(self, signal: Signal) -> Bool {
+  not @is_in_peak()
+    and @baseline == Baseline.at(signal)
+    and @solvent.rests_at(signal)
+    and @level_from.signal == signal
+}
+
 pub fn PeakFinder.push(edit self, reading: Reading) {
   proved require reading.volume > @latest.volume
   claim @latest == reading
   claim have_same_zeros(old @peaks, @peaks)
+  claim if (old self).rests_at(reading.signal) {
+    @rests_at(reading.signal) and @peaks == old @peaks
+  }
 
   // A signal that stands out from the baseline is never passed over.
   claim if @baseline.height_of(reading.signal) > @detection.threshold { @is_in_peak() }

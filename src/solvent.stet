@@ -36,6 +36,15 @@ pub fn Solvent.new(detection: Detection, first: Reading) -> Solvent {
   Solvent { detection, last_seen: first, last_level: first, trend_from: first }
 }
 
+// All that's remembered of the solvent is that it has been at this signal.
+pub spec fn Solvent.rests_at(self, signal: Signal) -> Bool {
+  @last_seen.signal == signal
+    and @last_level.signal == signal
+    and @trend_from.signal == signal
+    and @trend == 0
+    and not @is_in_dip
+}
+
 pub fn Solvent.move_baseline(edit self, edit baseline: Baseline, sample: Sample) {
   proved require @last_seen.volume <= sample.reading.volume - sample.distance
   proved require @last_level.volume <= sample.reading.volume

@@ -27,12 +27,25 @@ pub fn SpikeFilter.push(edit self, reading: Reading) -> Reading? {
       and recent.count(other => other.signal > cleaned.signal) <= @width
   }
 
+  // So a signal that has lasted since the middle reading comes out as it is, whatever came before.
+  claim if result is some(cleaned)
+      and every other in recent[@width..] { other.signal == reading.signal } {
+    cleaned.signal == reading.signal
+  }
+
   @window.push(reading)
   if @window.size <= 2 * @width { return none }
 
   signals = @window.map(neighbor => neighbor.signal).sorted()
   cleaned = Reading { volume: @window[@width].volume, signal: signals[@width] }
   proof median_splits(@window, signals, @width)
+  prove if every other in @window[@width..] { other.signal == reading.signal } {
+    cleaned.signal == reading.signal
+  } by {
+    prove @window[@width..].count(other => other.signal < cleaned.signal) <= @width
+    prove @window[@width..].count(other => other.signal > cleaned.signal) <= @width
+  }
+
   _ = @window.remove(0)
   cleaned
 }
