@@ -53,14 +53,10 @@ None.
 - Under a peak, the solvent is expected to go on at its average drift so far, or to fall up to twice
   as fast. If it falls further, that's a dip until it's level. With a `max_drift` of 0, noise under
   the baseline doesn't lower it during a peak either.
-- A zero takes the latest reading out of the spike filter for plain solvent. The baseline becomes its
-  signal, higher or lower, and an open peak ends at its volume and is marked so in the map. What's in
-  the tubing of that peak still goes to tubes, or pauses the pump for them.
 - After a zero, peaks are found as in a run whose first filtered reading was that one, so the next
   doesn't overlap the one before. Readings that the spike filter still holds count as usual.
-- A second zero with no new filtered reading changes nothing. A zero doesn't end a pause for a
-  reading.
-- A zero is refused after `finish`, or else if no filtered reading has come, each with its own reason.
+- A zero doesn't end a pause for a reading, or one for a tube that its peak still needs.
+- If a zero could be refused for both reasons, the reason is `after_finish`.
 - The blend is held from when a peak is noticed until it's known to have ended or there's a zero, and
   after `finish`. The gradient then goes on from where it was held, and doesn't catch up.
 - If the pump runs past an order, the liquid is recorded where it really went, even if that

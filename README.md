@@ -27,8 +27,8 @@ settings and a solvent gradient, and then repeat this:
 
 1. Call `report_volume` with the total that's been pumped. This comes first, since the new liquid is
    booked to the order that was standing.
-2. Report whatever else has happened, with `report_reading`, `load_rack` or `remove_rack`. To end
-   the run, call `finish`.
+2. Report whatever else has happened, with `report_reading`, `zero`, `load_rack` or `remove_rack`. To
+   end the run, call `finish`.
 3. Call `order`, and set the outlet and the blend as it says. If its `pump` is `run`, pump up to
    `until` at most. Otherwise stop the pump, until there's a rack or a reading. The run is over when
    it's `finished`.
@@ -71,15 +71,40 @@ the baseline has caught up.
 A long bubble in the middle of a peak splits it, as a valley does. **A dip that stays level for
 `settle_volume` can't be told from a step down.** The baseline follows it, and the recovery is then
 a step up, which is collected with the blend held until drift could explain it. With a `max_drift`
-of 0, that's never. So make `settle_volume` longer than the flat bottom of any dip.
+of 0, that's never, and it takes a zero. So make `settle_volume` longer than the flat bottom of any
+dip. Level means within half the threshold and `max_drift`, so a dip that's shallow enough for those
+to explain can pass for a step too, however short it is.
 
 **Right after a long peak, a dip can hide a small compound,** if the solvent's drift under that peak
 could explain its height. It then goes with the end of that peak, and isn't given one of its own.
-If it's so wide that its top is level, the rest of it goes to waste. NOTES.md says why.
+If it's so wide that its top is level, the rest of it goes to waste. The readings can't tell it from
+the solvent's recovery, and it's taken for that.
+
+**A solvent that falls unexpectedly under a peak is taken for a dip,** until it's level. A compound
+that comes before then is measured from the old level, so it's noticed later, or if it's small, not
+at all.
+
+## When to zero
+Call `zero` when the operator knows that the detector is seeing plain solvent, and the baseline is
+somewhere else. Mostly that's a peak that doesn't end, because the solvent's signal has stepped up,
+or has come back from a dip with a flat bottom. The signal is flat, the blend stays held, and tube
+after tube is filled.
+
+A zero takes the latest reading to have come out of the spike filter, which is `spike_width` readings
+old, so let the signal stand for longer than that first. That reading becomes the baseline, an open
+peak ends there, and the gradient goes on from where it was held. What's in the tubing of that peak
+still goes to its tubes. A zero is refused with `no_filtered_reading` until there have been
+`2 * spike_width + 1` readings, and with `after_finish` once the run has been ended.
+
+The library takes the operator's word. **A zero on a real compound sends the rest of that compound
+to waste,** and the flat top of a saturated detector looks just like a step. The map doesn't count
+that as lost, but it marks the peak `was_ended_by_zero`. The baseline is then too high until the
+signal is level again, so a compound that follows closely can be lost too. A zero in a dip leaves
+the baseline too low, and the recovery is collected as a step up.
 
 ## What's proved
-Here a peak means one that the library has found so far. Where a peak ends, and where in a valley
-it's cut, are only tested. The released header lists each call's claims, and all of them are proved.
+Here a peak means one that the library has found so far. Where a peak ends by itself, and where in a
+valley it's cut, are only tested. The released header lists each call's claims, and all of them are proved.
 
 **The liquid and the tubes**
 - Each pumped microliter is booked to exactly one tube or to the waste, as was ordered.
@@ -122,9 +147,10 @@ it's cut, are only tested. The released header lists each call's claims, and all
   the signal has fallen from there by `valley_depth`, and then risen as far, to above the threshold.
 
 The rest are each about how one filtered reading moves the baseline, and may be out by 1 for
-rounding. They take these as given, which are only tested: that nothing else moves the baseline, the
-volume since the reading before, whether a peak is open, whether the signal has been level for
-`settle_volume`, and where the solvent was last seen and which way it was going.
+rounding. They take these as given, which are only tested: that nothing else but a zero moves the
+baseline or ends a dip, the volume since the reading before, whether a peak is open, whether the
+signal has been level for `settle_volume`, and where the solvent was last seen and which way it was
+going.
 - Away from peaks and dips, the baseline keeps up with any change that drift could explain.
 - A reading never takes the baseline higher than drift could have since the reading before, or since
   the solvent was last seen. Unless the signal is level, the same goes for lower.
@@ -138,6 +164,18 @@ volume since the reading before, whether a peak is open, whether the signal has 
   the solvent's last known level. Between peaks, a recovery that's within the threshold of the
   baseline starts no peak.
 
+**Zeros**
+- A zero is accepted exactly when a filtered reading has come and `finish` hasn't.
+- It sets the baseline to the spike filter's latest median, ends any open peak at that reading's
+  volume, and ends the hold. That peak is marked `was_ended_by_zero`, and no other report marks one.
+- It changes no tube, no other peak, nor the waste, the gradient or the readings in the filter, and
+  it doesn't count as a reading.
+- It leaves the baseline, and all that's remembered of dips, drift and valleys, as if that reading had
+  been the first. A second zero with no new filtered reading changes nothing.
+- Whatever came before, no peak starts and the blend isn't held until `finish`, for as long as every
+  reading after the zeroed one is exactly at its level. So that solvent is never ordered to a tube
+  while the pump runs.
+
 **Bad input**
 - A refused report changes nothing, and gives the right reason. No report can make the library
   panic, though it can still run out of memory.
@@ -148,9 +186,12 @@ volume since the reading before, whether a peak is open, whether the signal has 
   tube and costs no compound, within the limits above. The tests use worked examples, and made-up
   chromatograms with noise, drift, bubbles, dips, tailing peaks, a saturated detector, and a solvent
   that follows the blend. None is from a real instrument.
-- That a peak ever ends, and that the baseline catches up after a dip.
+- That a peak ever ends by itself, and that the baseline catches up after a dip.
+- That a run goes on to find the same peaks after a zero as a new run would, and that a zero works on
+  a solvent with noise and drift.
 - That the readings in which peaks are found are exactly the spike filter's.
-- Calls from C, including a run of 200 liters and 100,000 peaks with a pump that overruns.
+- Calls from C, including a run of 200 liters and 100,000 peaks with a pump that overruns, and one
+  with 500,000 zeros.
 - That a report which is added later has the claims that all reports share (test/header.sh).
 
 The ranges of the settings and the gradient's points are checked at run time, by `new`.
