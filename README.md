@@ -104,7 +104,8 @@ the baseline too low, and the recovery is collected as a step up.
 
 ## What's proved
 Here a peak means one that the library has found so far. Where a peak ends by itself, and where in a
-valley it's cut, are only tested. The released header lists each call's claims, and all of them are proved.
+valley it's cut, are only tested. The released header lists each call's claims, and all of them are
+proved.
 
 **The liquid and the tubes**
 - Each pumped microliter is booked to exactly one tube or to the waste, as was ordered.
