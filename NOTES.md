@@ -6,16 +6,17 @@ None.
 ## Rules that must always hold
 1. Every microliter that I pump is in exactly one tube or in the waste, and it's the one that was
    ordered. It's my program's duty to ask for each order.
-2. No tube overflows. When the tubes run out during a peak, the pump is paused.
+2. No tube overflows. When the tubes run out during a peak or a gap that's to be collected, the pump
+   is paused.
 3. Every switch comes one tubing volume after the detector saw the reason for it, so a peak that
-   has been found is never ordered to waste.
+   has been found is never ordered to waste, except for what passed the detector under none.
 4. Two peaks that have been told apart are never ordered into the same tube, and a used tube is
    never handed out as a fresh one.
 5. The solvent blend doesn't change during a peak.
 6. The map tells me which peaks are really in each tube.
 7. A bad report is refused and changes nothing. It never costs me the run.
-8. After a brief dip, solvent that's back at its old level goes to waste, and the gradient moves on,
-   within these limits:
+8. After a brief dip, solvent that's back at its old level is a gap, which goes to waste unless I
+   chose all, and the gradient moves on, within these limits:
    - A dip isn't brief if I zero in it, or if it's part of a level stretch. That's `settle_volume` in
      which the signal moves no more than half the threshold and `max_drift` allow. The baseline
      follows such a dip, and its recovery is a step up.
@@ -29,11 +30,17 @@ None.
    seen, and I don't zero on it. Below that, rule 8 wins. So after a long peak and a dip, a small
    compound may go with the end of that peak, or partly to waste. So may one on a solvent that fell
    unexpectedly under the peak.
-10. After a zero, solvent that stays at that level goes to waste and the gradient moves on, whatever
-    came before.
+10. After a zero, solvent that stays at that level is a gap, which goes to waste unless I chose all,
+    and the gradient moves on, whatever came before.
 11. A zero never changes where liquid has already gone, or a peak that has already ended.
+12. Liquid that passed the detector under all, before the run was ended, is never ordered to waste
+    while the pump is told to run, whatever the detector reads.
+13. A choice never redirects liquid that had already passed the detector.
+14. A run with no choice gets the same orders, tubes and peaks as it did before there were choices.
 
 ## Other rules
+- Where these notes say that a peak is collected or that solvent goes to waste, that's under peaks.
+  A choice changes where peaks and gaps go, and never how they're found or when the blend is held.
 - A run starts at a pumped volume of 0 with no rack, and the pump waits for the first reading. What
   was in the tubing goes to waste. The first readings are taken to be solvent, and set the baseline.
 - Only the first reading at each pumped volume counts.
@@ -61,9 +68,15 @@ None.
   after `finish`. The gradient then goes on from where it was held, and doesn't catch up.
 - If the pump runs past an order, the liquid is recorded where it really went, even if that
   overfilled a tube.
-- With no rack, the pump keeps running until a peak reaches the outlet.
+- With no rack, the pump keeps running until liquid that's to be collected reaches the outlet.
+- An order runs out wherever a peak, a gap or a choice begins at the outlet, even if the outlet then
+  stays at the waste.
 - During a pause for tubes, the outlet stays over the last tube to catch what the pump coasts, even
-  if that's of the next peak. It goes to waste once that tube is brimming or its rack is gone.
+  if that's of the next peak, gap or choice, or takes the tube past its size. It goes to waste once
+  that tube is brimming or its rack is gone.
+- A choice whose mode is none of the three is refused with `unknown_mode`, since rule 7 doesn't let
+  it stop the program. `after_finish` wins over that reason, and that one over `unusable_size`.
+- If the pump runs on after the run is finished, the map counts that liquid under the last choice.
 - Tubes are used in order from position 1. A rack whose id has been seen goes on after its last used
   tube, so a rack that's been refilled with clean tubes needs a new id.
 - `finish` ends an open peak at the last reported volume. The last `spike_width` readings can't
