@@ -15,3 +15,6 @@ pub type Height = Int where 1 <= it <= 1 << 32
 
 // The signal of the liquid that was in the detector when `volume` had been pumped.
 pub data Reading { volume: Volume, signal: Signal }
+
+// The liquid that passed the detector from `start` up to `end`, or from `start` on if that's none.
+pub data Span { start: Volume, end: Volume? }
