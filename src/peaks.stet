@@ -3,7 +3,7 @@
 
 import ./baseline { Baseline, Drift, is_level }
 import ./solvent { Sample, Solvent }
-import ./units { Height, PositiveVolume, Reading, Signal, Volume }
+import ./units { Height, PositiveVolume, Reading, Signal, Span, Volume }
 
 // What counts as a peak.
 pub data Detection {
@@ -30,6 +30,8 @@ pub data Peak {
   // A zero ended it, so its compound may have gone on into the waste.
   was_ended_by_zero: Bool = false,
 }
+
+pub fn Peak.span(self) -> Span { Span { start: @start, end: @end } }
 
 // Returns whether all of the peak passed the detector before the microliter `at`.
 pub fn Peak.is_before(self, at: Int) -> Bool { @end is some(end) and end <= at }

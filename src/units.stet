@@ -18,3 +18,10 @@ pub data Reading { volume: Volume, signal: Signal }
 
 // The liquid that passed the detector from `start` up to `end`, or from `start` on if that's none.
 pub data Span { start: Volume, end: Volume? }
+
+// Returns the liquid that's in both spans. If there isn't any, its end isn't after its start.
+pub fn Span.overlap(self, other: Span) -> Span {
+  start = max(@start, other.start)
+  end = @end else return Span { start, end: other.end }
+  Span { start, end: min(end, other.end else end) }
+}
