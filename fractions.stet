@@ -2,6 +2,7 @@
 // detector's readings, rack changes and the operator's zeros, and after each round of reports it
 // asks for a new order.
 
+import ./src/choices { Choices }
 import ./src/collector { Collector, Outlet, Rack, Tube }
 import ./src/detector { Detector }
 import ./src/gradient { BadGradient, Blend, Gradient, GradientPoint, are_sorted }
@@ -61,6 +62,7 @@ pub type Director {
   gradient: Gradient,
   detector: Detector,
   collector: Collector,
+  choices: Choices,
   gradient_volume: Volume = 0,
 }
   claim @gradient_volume <= @collector.pumped
@@ -93,7 +95,13 @@ export fn Director.new(settings: Settings, gradient: [GradientPoint]) -> Directo
   }
 
   detector = Detector.new(settings.detection, settings.spike_width)
-  Director { settings, gradient: Gradient.new(gradient), detector, collector: Collector.new() }
+  Director {
+    settings,
+    gradient: Gradient.new(gradient),
+    detector,
+    collector: Collector.new(),
+    choices: Choices.new(),
+  }
 }
 
 // Reports the microliters that have been pumped since the run began. The new liquid is booked to
@@ -519,7 +527,7 @@ spec fn Director.keeps_peaks(self, before: Director) -> Bool {
 fn Director.is_blend_held(self) -> Bool { @detector.is_in_peak() or @detector.is_stopped }
 
 fn Director.route(self) -> Route {
-  route(@collector, @detector.peaks(), @settings.plumbing, @pump_limit())
+  route(@collector, @choices, @detector.peaks(), @settings.plumbing, @pump_limit())
 }
 
 // Returns the pumped volume at which another reading is due, or at which the run is finished.

@@ -1,8 +1,10 @@
 // Decides where the liquid at the outlet goes, and for how long.
 
+import ./choices { Choices }
 import ./collector { Collector, Tube }
 import ./peaks { Peak }
-import ./units { Volume }
+import ./stretches { stretch_at }
+import ./units { PositiveVolume, Volume }
 
 pub data Plumbing {
   // The microliters between the detector and the outlet.
@@ -16,29 +18,41 @@ pub data Plumbing {
 pub data Route { tube: Tube?, until: Int, needs_tubes: Bool = false }
 
 // Returns the route for the next microliter, which never lasts past the pumped volume `limit`.
-pub fn route(collector: Collector, peaks: [Peak], plumbing: Plumbing, limit: Int) -> Route {
+pub fn route(
+  collector: Collector,
+  choices: Choices,
+  peaks: [Peak],
+  plumbing: Plumbing,
+  limit: Int,
+) -> Route {
   (pumped, delay) = (collector.pumped, plumbing.tubing_volume)
-  next = peaks.partition_point(peak => peak.is_before(pumped - delay))
-  peak = peaks.get(next) else return Route { tube: none, until: limit }
+  stretch = stretch_at(max(pumped - delay, 0), choices, peaks)
+  until = if stretch.span.end is some(end) { min(limit, end + delay) } else { limit }
+  size = stretch.tube_size else return Route { tube: none, until }
 
-  arrives = peak.start + delay
+  // What was in the tubing at the start comes out before the first stretch.
+  arrives = stretch.span.start + delay
   if pumped < arrives { return Route { tube: none, until: min(limit, arrives) } }
 
-  tube = tube_for_peak(collector, arrives, plumbing) else return hold(collector, plumbing)
-  until = min(limit, full_at(tube, plumbing))
-  Route { tube, until: if peak.end is some(end) { min(until, end + delay) } else { until } }
+  tube = tube_for(collector, arrives, size, plumbing) else return hold(collector, plumbing)
+  Route { tube, until: min(until, filled_at(tube, size, plumbing)) }
 }
 
-// Returns the pumped volume at which a tube is as full as it may be ordered.
+// Returns the pumped volume at which a tube only has room left for an overrun.
 fn full_at(tube: Tube, plumbing: Plumbing) -> Int {
   tube.from + tube.capacity - plumbing.overrun_volume
 }
 
-// A tube that was started before the peak arrived has something else in it.
-fn tube_for_peak(collector: Collector, arrives: Int, plumbing: Plumbing) -> Tube? {
+// Returns the pumped volume at which a tube has all that may be ordered of a liquid with this size.
+fn filled_at(tube: Tube, size: PositiveVolume, plumbing: Plumbing) -> Int {
+  min(tube.from + size, full_at(tube, plumbing))
+}
+
+// A tube that was started before the stretch arrived has something else in it.
+fn tube_for(collector: Collector, arrives: Int, size: PositiveVolume, plumbing: Plumbing) -> Tube? {
   if collector.current_tube() is some(tube)
       and tube.from >= arrives
-      and collector.pumped < full_at(tube, plumbing) {
+      and collector.pumped < filled_at(tube, size, plumbing) {
     return tube
   }
 
