@@ -1,14 +1,15 @@
 // Directs a fraction collector. The program that owns the hardware reports the pumped volume, the
-// detector's readings, rack changes and the operator's zeros, and after each round of reports it
-// asks for a new order.
+// detector's readings, rack changes and the operator's zeros and choices, and after each round of
+// reports it asks for a new order.
 
-import ./src/choices { Choices }
+import ./src/choices { Choice, Choices, Mode }
 import ./src/collector { Collector, Outlet, Rack, Tube }
 import ./src/detector { Detector }
 import ./src/gradient { BadGradient, Blend, Gradient, GradientPoint, are_sorted }
 import ./src/peaks { Detection, Peak, are_kept, have_same_zeros }
 import ./src/routing { Plumbing, Route, route }
 import ./src/spikes { SpikeWidth }
+import ./src/stretches { last_collected_before }
 import ./src/tube_map { TubeMap, microliters_of, tube_map }
 import ./src/units { PositiveVolume, Reading, Signal, Volume, max_volume }
 
@@ -53,8 +54,16 @@ pub type Refusal =
   | rack_differs
   // A zero has to wait for the first `2 * spike_width + 1` readings.
   | no_filtered_reading
-  // A zero came after `finish`.
+  // A zero or a choice came after `finish`.
   | after_finish
+  // A choice's sizes have to be from 1 to `max_volume`.
+  | unusable_size
+  // A choice's mode has to be the number of a Mode.
+  | unknown_mode
+
+// The run was ended at the pumped volume `at`. The last liquid to be collected has left the outlet
+// by `flushed_at`, which is 0 if there was never any.
+data Ending { at: Volume, flushed_at: Int }
 
 // One run of a column, starting at a pumped volume of 0, with no rack.
 pub type Director {
@@ -64,12 +73,15 @@ pub type Director {
   collector: Collector,
   choices: Choices,
   gradient_volume: Volume = 0,
+  ending: Ending? = none,
 }
   claim @gradient_volume <= @collector.pumped
   claim @detector.detection == @settings.detection
     and @detector.filter.width == @settings.spike_width
   claim if @detector.last_read_at is some(last) { last <= @collector.pumped }
   claim if @collector.rack is some(rack) { rack.capacity > @settings.plumbing.overrun_volume }
+  claim @choices.latest().from <= @collector.pumped
+  claim (@ending is not none) == @detector.is_stopped
 
 // Each report claims what it leaves alone, and the rules that all reports keep. A `claim every
 // method` would be shorter, but the C header lists one as not proved even when it is. So it's
@@ -267,6 +279,27 @@ export fn Director.zero(edit self) fails Refusal {
   if not @detector.zero() { fail :no_filtered_reading }
 }
 
+// Reports what to collect of the liquid that passes the detector from the last reported volume
+// until the next choice. `mode` is one of Mode's constants. A tube is ordered at most `peak_size`
+// microliters of a peak, or `gap_size` of the liquid before, between or after peaks. This replaces
+// any choice that was made at the same volume, and one that repeats the choice in force changes
+// nothing.
+export fn Director.choose(edit self, mode: Int, peak_size: Int, gap_size: Int) fails Refusal {
+  claim if fails { identical(self, old self) }
+  claim identical(self, Director { ..old self, choices: @choices })
+  claim @keeps_blend_steady(old self)
+  claim @keeps_peaks(old self)
+
+  // The mode is a plain number, since a bad value of the type Mode would abort the C program.
+  if @detector.is_stopped { fail :after_finish }
+  @choices.add(Choice {
+    from: @collector.pumped,
+    mode: Mode.all.get(mode) else fail :unknown_mode,
+    peak_size: PositiveVolume.of(peak_size) else fail :unusable_size,
+    gap_size: PositiveVolume.of(gap_size) else fail :unusable_size,
+  })
+}
+
 // Reports that a rack is now under the outlet, in place of any other. Each of its tubes holds
 // `capacity` microliters. If the `id` has been here before, the tubes that were used stay used.
 export fn Director.load_rack(edit self, id: Int, tube_count: Int, capacity: Int) fails Refusal {
@@ -313,9 +346,9 @@ export fn Director.remove_rack(edit self) {
 }
 
 // Ends the run with the liquid that has passed the detector so far. Keep following the orders until
-// one says `finished`, since part of a peak may still be in the tubing.
+// one says `finished`, since some that's to be collected may still be in the tubing.
 export fn Director.finish(edit self) {
-  claim identical(self, Director { ..old self, detector: @detector })
+  claim identical(self, Director { ..old self, detector: @detector, ending: @ending })
   claim @keeps_blend_steady(old self)
   claim @keeps_peaks(old self)
 
@@ -325,7 +358,13 @@ export fn Director.finish(edit self) {
     if peak.end is none { Peak { ..peak, end: @collector.pumped } } else { peak }
   })
 
-  @detector.stop(@collector.pumped)
+  if @detector.is_stopped { return }
+  at = @collector.pumped
+  @detector.stop(at)
+
+  last = last_collected_before(at, @choices, @detector.peaks())
+  flushed_at = if last is some(end) { end + @settings.plumbing.tubing_volume } else { 0 }
+  @ending = Ending { at, flushed_at }
 }
 
 // Returns what the hardware has to do now. Any report can change it.
@@ -527,16 +566,17 @@ spec fn Director.keeps_peaks(self, before: Director) -> Bool {
 fn Director.is_blend_held(self) -> Bool { @detector.is_in_peak() or @detector.is_stopped }
 
 fn Director.route(self) -> Route {
+  // Whatever the last choice was, nothing is collected once the tubing has been flushed.
+  if @ending is some(ending) and @collector.pumped >= ending.flushed_at {
+    return Route { tube: none, until: ending.flushed_at }
+  }
+
   route(@collector, @choices, @detector.peaks(), @settings.plumbing, @pump_limit())
 }
 
 // Returns the pumped volume at which another reading is due, or at which the run is finished.
 fn Director.pump_limit(self) -> Int {
-  if @detector.is_stopped {
-    last_peak = @detector.peaks().last() else return 0
-    end = last_peak.end else never
-    return end + @settings.plumbing.tubing_volume
-  }
+  if @ending is some(ending) { return ending.flushed_at }
 
   last_read_at = @detector.last_read_at else return 0
   last_read_at + @settings.max_unread_volume
