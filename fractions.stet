@@ -512,20 +512,21 @@ export fn Director.map(self) -> TubeMap {
 
   claim every mapped in result.tubes {
     every share in mapped.shares {
-      share.volume == microliters_of(peaks[share.peak], mapped.tube.from, mapped.tube.to, delay)
+      share.volume
+        == microliters_of(peaks[share.peak].span(), mapped.tube.from, mapped.tube.to, delay)
     }
   }
 
   claim every found in result.peaks {
     found.collected
-      == @collector.tubes.sum(tube => microliters_of(found.peak, tube.from, tube.to, delay))
+      == @collector.tubes.sum(tube => microliters_of(found.peak.span(), tube.from, tube.to, delay))
   }
 
   claim every found in result.peaks {
-    found.collected + found.wasted == microliters_of(found.peak, 0, result.pumped, delay)
+    found.collected + found.wasted == microliters_of(found.peak.span(), 0, result.pumped, delay)
   }
 
-  tube_map(@collector, @detector.peaks(), @settings.plumbing.tubing_volume)
+  tube_map(@collector, @choices, @detector.peaks(), @settings.plumbing.tubing_volume)
 }
 
 // Returns the signal that's now taken to be the solvent's, once there have been enough readings.

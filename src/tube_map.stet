@@ -1,9 +1,10 @@
 // Works out which peaks are in which tubes. It goes by where the liquid really went, and not by
 // what a tube was meant for, so a switch that came late shows up as a mixed tube or a loss.
 
+import ./choices { Choice, Choices }
 import ./collector { Collector, Tube }
 import ./peaks { Peak, are_in_order }
-import ./units { Volume }
+import ./units { Span, Volume }
 
 // The microliters of one peak that are in a tube. `peak` is an index into the map's peaks.
 pub data Share { peak: Int, volume: Int }
@@ -13,17 +14,36 @@ pub data MappedTube { tube: Tube, has_overflowed: Bool, shares: List<Share> }
 
 // A peak as the detector saw it, and how many of its microliters went to tubes and to the waste.
 // Any others are still in the tubing.
-pub data MappedPeak { peak: Peak, collected: Int, wasted: Int }
-
-// The tubes are in the order that they were filled, and the peaks in the order that they came.
-pub data TubeMap { pumped: Volume, waste: Volume, tubes: List<MappedTube>, peaks: List<MappedPeak> }
-
-// Counts the microliters of a peak that leave the outlet between two pumped volumes.
-pub spec fn microliters_of(peak: Peak, from: Int, to: Int, delay: Int) -> Int {
-  range_list(from, to).count(at => peak.includes(at - delay))
+pub data MappedPeak {
+  peak: Peak,
+  collected: Int,
+  wasted: Int,
+  // The part of `wasted` that passed the detector under `collect_none`.
+  skipped: Int,
 }
 
-pub fn tube_map(collector: Collector, peaks: [Peak], delay: Volume) -> TubeMap {
+// A choice, and how many of its microliters went to tubes and to the waste.
+pub data MappedChoice { choice: Choice, collected: Int, wasted: Int }
+
+// The tubes are in the order that they were filled, and the peaks and choices in the order that
+// they came.
+pub data TubeMap {
+  pumped: Volume,
+  waste: Volume,
+  tubes: List<MappedTube>,
+  peaks: List<MappedPeak>,
+  choices: List<MappedChoice>,
+}
+
+// How many microliters of some liquid went to tubes and to the waste.
+data Fate { collected: Int, wasted: Int }
+
+// Counts the microliters of a span that leave the outlet between two pumped volumes.
+pub spec fn microliters_of(span: Span, from: Int, to: Int, delay: Int) -> Int {
+  range_list(from, to).count(at => span.includes(at - delay))
+}
+
+pub fn tube_map(collector: Collector, choices: Choices, peaks: [Peak], delay: Volume) -> TubeMap {
   proved require are_in_order(peaks)
 
   tubes = collector.tubes.map(tube => MappedTube {
@@ -36,7 +56,11 @@ pub fn tube_map(collector: Collector, peaks: [Peak], delay: Volume) -> TubeMap {
     pumped: collector.pumped,
     waste: collector.waste,
     tubes,
-    peaks: peaks.map(peak => map_peak(peak, collector, delay)),
+    peaks: peaks.map(peak => map_peak(peak, choices, collector, delay)),
+    choices: List.filled_by(choices.list.size, index => {
+      Fate { collected, wasted } = fate_of(choices.span_of(index), collector, delay)
+      MappedChoice { choice: choices.list[index], collected, wasted }
+    }),
   }
 }
 
@@ -56,7 +80,7 @@ fn shares_in(tube: Tube, peaks: [Peak], delay: Volume) -> List<Share> {
   }
 
   claim every share in result {
-    share.volume == microliters_of(peaks[share.peak], tube.from, tube.to, delay)
+    share.volume == microliters_of(peaks[share.peak].span(), tube.from, tube.to, delay)
   }
 
   claim every index in 1..result.size { result[index - 1].peak < result[index].peak }
@@ -70,48 +94,65 @@ fn shares_in(tube: Tube, peaks: [Peak], delay: Volume) -> List<Share> {
 
   List.filled_by(past_last - first, offset => {
     index = first + offset
-    Share { peak: index, volume: volume_between(tube.from, tube.to, peaks[index], delay) }
+    Share { peak: index, volume: volume_between(tube.from, tube.to, peaks[index].span(), delay) }
   })
 }
 
-fn map_peak(peak: Peak, collector: Collector, delay: Volume) -> MappedPeak {
-  claim result.peak == peak
+fn map_peak(peak: Peak, choices: Choices, collector: Collector, delay: Volume) -> MappedPeak {
+  Fate { collected, wasted } = fate_of(peak.span(), collector, delay)
+  MappedPeak { peak, collected, wasted, skipped: skipped_of(peak, choices, collector, delay) }
+}
+
+// An overrun can put liquid that was under none in a tube, and then it wasn't skipped.
+fn skipped_of(peak: Peak, choices: Choices, collector: Collector, delay: Volume) -> Int {
+  var skipped = 0
+  for index in choices.index_at(peak.start)..choices.list.size {
+    choice = choices.list[index]
+    if peak.is_before(choice.from) { break }
+    if choice.mode is :collect_none {
+      skipped += fate_of(peak.span().overlap(choices.span_of(index)), collector, delay).wasted
+    }
+  }
+
+  skipped
+}
+
+fn fate_of(span: Span, collector: Collector, delay: Volume) -> Fate {
   claim result.collected
-    == collector.tubes.sum(tube => microliters_of(peak, tube.from, tube.to, delay))
-  claim result.collected + result.wasted == microliters_of(peak, 0, collector.pumped, delay)
+    == collector.tubes.sum(tube => microliters_of(span, tube.from, tube.to, delay))
+  claim result.collected + result.wasted == microliters_of(span, 0, collector.pumped, delay)
 
   tubes = collector.tubes
-  first = tubes.partition_point(tube => tube.to <= peak.start + delay)
+  first = tubes.partition_point(tube => tube.to <= span.start + delay)
   var collected = 0
   for index in first..tubes.size {
     invariant 0 <= collected <= if index == 0 { 0 } else { tubes[index - 1].to }
     invariant collected
-      == tubes[..index].sum(tube => microliters_of(peak, tube.from, tube.to, delay))
+      == tubes[..index].sum(tube => microliters_of(span, tube.from, tube.to, delay))
 
     tube = tubes[index]
-    if peak.is_before(tube.from - delay) { break }
-    collected += volume_between(tube.from, tube.to, peak, delay)
+    if span.end is some(end) and end + delay <= tube.from { break }
+    collected += volume_between(tube.from, tube.to, span, delay)
   }
 
-  delivered = volume_between(0, collector.pumped, peak, delay)
-  MappedPeak { peak, collected, wasted: delivered - collected }
+  Fate { collected, wasted: volume_between(0, collector.pumped, span, delay) - collected }
 }
 
-// Returns how much of a peak left the outlet between two pumped volumes.
-fn volume_between(from: Volume, to: Volume, peak: Peak, delay: Volume) -> Int {
-  claim result == microliters_of(peak, from, to, delay)
+// Returns how much of a span left the outlet between two pumped volumes.
+fn volume_between(from: Volume, to: Volume, span: Span, delay: Volume) -> Int {
+  claim result == microliters_of(span, from, to, delay)
 
-  proof count_is_overlap(peak, from, to, delay)
-  last = if peak.end is some(end) { min(to, end + delay) } else { to }
-  max(last - max(from, peak.start + delay), 0)
+  proof count_is_overlap(span, from, to, delay)
+  last = if span.end is some(end) { min(to, end + delay) } else { to }
+  max(last - max(from, span.start + delay), 0)
 }
 
-// A peak's microliters are all in a row, so counting them one by one gives the size of an overlap.
-proof fn count_is_overlap(peak: Peak, from: Int, to: Int, delay: Int) {
+// A span's microliters are all in a row, so counting them one by one gives the size of an overlap.
+proof fn count_is_overlap(span: Span, from: Int, to: Int, delay: Int) {
   decreases to - from
 
-  spec last = if peak.end is some(end) { min(to, end + delay) } else { to }
-  claim microliters_of(peak, from, to, delay) == max(last - max(from, peak.start + delay), 0)
+  spec last = if span.end is some(end) { min(to, end + delay) } else { to }
+  claim microliters_of(span, from, to, delay) == max(last - max(from, span.start + delay), 0)
 
-  if from < to { count_is_overlap(peak, from, to - 1, delay) }
+  if from < to { count_is_overlap(span, from, to - 1, delay) }
 }

@@ -1,3 +1,4 @@
+import ./choices { Mode }
 import ./collector { Rack }
 import ./units { Reading }
 
@@ -6,7 +7,12 @@ fn peak(start: Volume, end: Volume?) -> Peak {
 }
 
 // Maps a run with 30 µL of tubing, whose tubes hold 100 µL and were filled over these spans.
-fn map_of(spans: [(Volume, Volume)], pumped: Volume, peaks: [Peak]) -> TubeMap {
+fn map_of(
+  spans: [(Volume, Volume)],
+  pumped: Volume,
+  peaks: [Peak],
+  modes: [(Volume, Mode)] = [],
+) -> TubeMap {
   var collector = Collector.new()
   expect collector.load_rack(Rack { id: 1, tube_count: 9, capacity: 100 })
   for (from, to) in spans {
@@ -15,7 +21,12 @@ fn map_of(spans: [(Volume, Volume)], pumped: Volume, peaks: [Peak]) -> TubeMap {
   }
 
   if pumped > collector.pumped { collector.discard(pumped) }
-  tube_map(collector, peaks, 30)
+  var choices = Choices.new()
+  for (from, mode) in modes {
+    choices.add(Choice { from, mode, peak_size: 100, gap_size: 100 })
+  }
+
+  tube_map(collector, choices, peaks, 30)
 }
 
 fn TubeMap.shares(self) -> List<List<(Int, Int)>> {
@@ -44,4 +55,13 @@ test "what's still in the tubing is neither collected nor wasted" {
 
 test "a peak that was missed altogether is still listed" {
   expect map_of([], 300, [peak(10, 20)]).fates() == [(0, 10)]
+}
+
+test "choices and skipped volumes go by where the liquid really went" {
+  // The first tube overran 5 µL into none, and the second was started 5 µL late.
+  modes: List<(Volume, Mode)> = [(20, :collect_none), (40, :collect_all), (60, :collect_none)]
+  map = map_of([(40, 55), (75, 90)], 100, [peak(10, 65), peak(65, none)], modes)
+  expect map.choices.map(mapped => (mapped.choice.from, mapped.collected, mapped.wasted))
+    == [(0, 10, 10), (20, 5, 15), (40, 15, 5), (60, 0, 10)]
+  expect map.fates() == [(30, 25), (0, 5)] and map.peaks.map(found => found.skipped) == [20, 5]
 }

@@ -19,6 +19,10 @@ pub data Reading { volume: Volume, signal: Signal }
 // The liquid that passed the detector from `start` up to `end`, or from `start` on if that's none.
 pub data Span { start: Volume, end: Volume? }
 
+pub spec fn Span.includes(self, at: Int) -> Bool {
+  @start <= at and not (@end is some(end) and end <= at)
+}
+
 // Returns the liquid that's in both spans. If there isn't any, its end isn't after its start.
 pub fn Span.overlap(self, other: Span) -> Span {
   start = max(@start, other.start)

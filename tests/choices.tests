@@ -1,7 +1,7 @@
 // Has the operator choose what is collected, and how finely.
 
 import ../fractions { Director, Order, Settings }
-import ../src/choices { Mode }
+import ../src/choices { Choice, Mode }
 import ../src/collector { Place }
 import ../src/gradient { GradientPoint }
 import ../src/peaks { Detection }
@@ -74,6 +74,16 @@ fn Run.peaks(self) -> List<(Volume, Volume?)> {
   @director.map().peaks.map(found => (found.peak.start, found.peak.end))
 }
 
+// Lists each peak's collected, wasted and skipped volumes.
+fn Run.fates(self) -> List<(Int, Int, Int)> {
+  @director.map().peaks.map(found => (found.collected, found.wasted, found.skipped))
+}
+
+// Lists where each choice was made, and its volumes in tubes and in the waste.
+fn Run.choices(self) -> List<(Volume, Int, Int)> {
+  @director.map().choices.map(mapped => (mapped.choice.from, mapped.collected, mapped.wasted))
+}
+
 fn Run.gradient_volume(self) -> Volume { @director.order().gradient_volume }
 
 const flat: List<Int> = [0]
@@ -86,6 +96,8 @@ test "with no choice, just the peak is collected" {
   run.pump_to(300)
   expect run.peaks() == [(100, 160)] and run.tubes() == [(135, 195)]
   expect run.gradient_volume() == 230
+  expect run.director.map().choices.map(mapped => mapped.choice)
+    == [Choice { from: 0, mode: :collect_peaks, peak_size: max_volume, gap_size: max_volume }]
 }
 
 test "under all, a peak and the gaps beside it get tubes of their own sizes" {
@@ -96,6 +108,9 @@ test "under all, a peak and the gaps beside it get tubes of their own sizes" {
     == [(35, 130), (130, 135), (135, 155), (155, 175), (175, 195), (195, 290), (290, 300)]
   expect run.shares() == [0, 0, 20, 20, 20, 0, 0]
   expect run.director.map().waste == 35 and run.gradient_volume() == 230
+  expect run.choices() == [(0, 265, 0)]
+  expect run.director.map().choices[0].choice
+    == Choice { from: 0, mode: :collect_all, peak_size: 20, gap_size: 500 }
 }
 
 test "several choices can be in the tubing, and a repeated or replaced one starts no tube" {
@@ -110,6 +125,7 @@ test "several choices can be in the tubing, and a repeated or replaced one start
   run.pump_to(300)
   expect run.tubes() == [(85, 125), (125, 165), (165, 175), (185, 195)]
   expect run.gradient_volume() == 300
+  expect run.choices() == [(0, 0, 50), (50, 90, 0), (140, 0, 10), (150, 10, 0), (160, 0, 105)]
 }
 
 fn with_front_skipped(tube_count: Int) -> Run {
@@ -126,6 +142,7 @@ test "under none, a peak needs no tube, and the blend is still held for it" {
   run.director.load_rack(1, 99, 100)
   run.pump_to(300)
   expect run.tubes() == [(165, 195)] and run.gradient_volume() == 230
+  expect run.fates() == [(30, 30, 30)]
 }
 
 test "an overrun out of none loses more of the peak" {
@@ -134,7 +151,7 @@ test "an overrun out of none loses more of the peak" {
   expect run.director.order() is Order { outlet: :waste, until: 165, .. }
   run.overrun_to(170)
   run.pump_to(300)
-  expect run.tubes() == [(170, 195)]
+  expect run.tubes() == [(170, 195)] and run.fates() == [(25, 35, 30)]
 }
 
 test "a gap with no tube pauses the pump, and is flushed out when the run is ended" {
@@ -160,7 +177,7 @@ test "under all, a tubing that's too short loses none of a peak" {
   run.choose_at(0, :collect_all, 500, 500)
   run.pump_to(300)
   expect run.tubes() == [(5, 100), (100, 110), (110, 180), (180, 275), (275, 300)]
-  expect run.shares() == [0, 5, 55, 0, 0]
+  expect run.shares() == [0, 5, 55, 0, 0] and run.fates() == [(60, 0, 0)]
 }
 
 test "under all, a mistaken zero loses none of a compound" {
@@ -181,6 +198,7 @@ test "a run that's ended doesn't wait for the part of a peak that's under none" 
   run.finish_at(150)
   run.expect_finished_at(175)
   expect run.peaks() == [(100, 150)] and run.tubes() == [(135, 155), (155, 170), (170, 175)]
+  expect run.fates() == [(40, 0, 0)]
 }
 
 test "nor for a choice of all that no liquid came under" {
@@ -208,6 +226,7 @@ test "a choice is refused for a bad size or mode, and after `finish` that reason
   ended = (run.director.order(), run.director.map())
   expect run.director.choose(each(Int(Mode.collect_all), 3), each(0, 50), 50) fails :after_finish
   expect (run.director.order(), run.director.map()) == ended
+  expect run.choices() == [(0, 0, 15)]
 }
 
 test "a size can be as little as a microliter, or as much as a million liters" {
