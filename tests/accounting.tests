@@ -1,13 +1,15 @@
-// Drives a Director with reports in any order, and compares its map with a record that the test
-// keeps of every single microliter.
+// Drives a Director with reports in any order, and compares its orders and its map with a record
+// that the test keeps of every single microliter.
 
 import random
 import ../fractions { Director, Settings }
-import ../src/collector { Outlet }
+import ../src/choices { Mode }
+import ../src/collector { Outlet, Place }
 import ../src/gradient { GradientPoint }
 import ../src/peaks { Detection, Peak }
 import ../src/routing { Plumbing }
 import ../src/tube_map { TubeMap }
+import ../src/units { max_volume }
 
 type Small = Int where 0 <= it <= 3
 
@@ -18,13 +20,26 @@ type Step =
   | load(Small)
   | unload
   | zero
+  | choose(Mode, Small, Small)
   | finish
 
 const overrun_volume = 3
 const capacity = 12
 
+// The last two are more than a tube may be ordered.
+const sizes = [1, 4, 10, max_volume]
+
+type Wish { mode: Mode, peak_size: Int, gap_size: Int }
+
 type Lab {
   director: Director,
+  tubing_volume: Int,
+  rack: Int? = 0,
+  // Every choice that was accepted and its volume, with the replaced and repeated ones too.
+  wishes: List<(Int, Wish)> = [
+    (0, Wish { mode: :collect_peaks, peak_size: max_volume, gap_size: max_volume }),
+  ],
+  ended_at: Int? = none,
   // Where each microliter went.
   drops: List<Outlet> = [],
   has_run_away: Bool = false,
@@ -41,10 +56,11 @@ fn Lab.new(tubing_volume: Int, spike_width: Int) -> Lab {
   var director = Director.new(settings, [GradientPoint { volume: 0, blend: 0 }])
   director.load_rack(0, 3, capacity)
   director.report_reading(0)
-  Lab { director }
+  Lab { director, tubing_volume }
 }
 
 fn Lab.pump_to(edit self, pumped: Int) {
+  @check_order()
   outlet = @director.order().outlet
   while @drops.size < pumped { @drops.push(outlet) }
   @director.report_volume(@drops.size)
@@ -65,11 +81,128 @@ fn Lab.take_step(edit self, step: Step) {
       @has_run_away = true
       @pump_to(until + 10 * extra)
     }
-    :load(id) => @director.load_rack(id, 3, capacity)
-    :unload => @director.remove_rack()
+    :load(id) => @load(id)
+    :unload => {
+      @director.remove_rack()
+      @rack = none
+    }
     :zero => @director.zero() catch :no_filtered_reading | :after_finish {}
-    :finish => @director.finish()
+    :choose(mode, peak, gap) => {
+      @director.choose(Int(mode), sizes[peak], sizes[gap]) catch :after_finish { return }
+      @wishes.push((@drops.size, Wish { mode, peak_size: sizes[peak], gap_size: sizes[gap] }))
+    }
+    :finish => {
+      @director.finish()
+      @ended_at = @ended_at else @drops.size
+    }
   }
+}
+
+fn Lab.load(edit self, id: Int) {
+  @director.load_rack(id, 3, capacity)
+  @rack = id
+}
+
+// What a microliter is, as far as is known. It's in a gap if `peak` is none.
+type Liquid { wish: Wish?, peak: Int? }
+
+fn Lab.wish_at(self, seen_at: Int) -> Wish? { @wishes.last_where(made => made.0 <= seen_at)?.1 }
+
+// Describes the microliter that leaves the outlet at the pumped volume `at`.
+fn Lab.liquid(self, map: TubeMap, at: Int) -> Liquid {
+  seen_at = at - @tubing_volume
+  peak = map.peaks.find_where(found => {
+    found.peak.start <= seen_at < (found.peak.end else max_volume)
+  })
+
+  Liquid { wish: @wish_at(seen_at), peak }
+}
+
+// Returns the size for that microliter, if it's to be collected.
+fn Lab.size_for(self, map: TubeMap, at: Int) -> Int? {
+  if @ended_at is some(end) and at - @tubing_volume >= end { return none }
+  liquid = @liquid(map, at)
+  wish = try liquid.wish
+  if wish.mode is :collect_none { return none }
+  if liquid.peak is not none { return wish.peak_size }
+  if wish.mode is :collect_all { wish.gap_size } else { none }
+}
+
+fn Lab.volume_in(self, outlet: Outlet) -> Int { @drops.count(other => other == outlet) }
+
+// Returns the tube that got the last microliter, if its rack is there.
+fn Lab.last_tube(self) -> Outlet? {
+  last = try @drops.last()
+  if last is :tube(place) and place.rack == @rack { last } else { none }
+}
+
+// Returns whether a tube that was started at `from` may be ordered the microliter `at`.
+fn Lab.fits(self, map: TubeMap, from: Int, at: Int) -> Bool {
+  size = @size_for(map, at) else return false
+  for earlier in from..at {
+    if @liquid(map, earlier) != @liquid(map, at) { return false }
+  }
+
+  at - from < min(size, capacity - overrun_volume)
+}
+
+// Returns where the next microliter belongs, or none if it needs a tube and there isn't one.
+fn Lab.next_outlet(self, map: TubeMap) -> Outlet? {
+  at = @drops.size
+  if @size_for(map, at) is none { return :waste }
+  if @last_tube() is some(tube) and @fits(map, at - @volume_in(tube), at) { return tube }
+
+  rack = try @rack
+  [1, 2, 3]
+    .map(position => Outlet.tube(Place { rack, position }))
+    .first_where(tube => not @drops.has(tube))
+}
+
+fn Lab.check_order(self) {
+  (order, map, pumped) = (@director.order(), @director.map(), @drops.size)
+  tubing = List.filled_by(@tubing_volume, offset => @size_for(map, pumped + offset))
+  is_over = @ended_at is not none and tubing.all(size => size is none)
+  expect (order.pump is :finished) == is_over
+
+  next = @next_outlet(map)
+  expect (order.pump is :pause_for_tubes) == (next is none)
+  catcher = if @last_tube() is some(tube) and @volume_in(tube) < capacity { tube } else { :waste }
+  expect order.outlet == (next else catcher)
+
+  for at in pumped..order.until {
+    if order.outlet is :waste {
+      expect @size_for(map, at) is none
+    } else {
+      expect @fits(map, pumped - @volume_in(order.outlet), at)
+    }
+  }
+}
+
+// A choice is listed wherever the wish differs from that for the microliter before.
+fn Lab.check_choices(self, map: TubeMap) {
+  var listed = List<(Int, Wish?, Int, Int)>()
+  for seen_at in 0..=@drops.size {
+    wish = @wish_at(seen_at)
+    if wish != @wish_at(seen_at - 1) { listed.push((seen_at, wish, 0, 0)) }
+    outlet = @drops.get(seen_at + @tubing_volume) else continue
+    edit counts = listed[listed.size - 1]
+    if outlet is :waste { counts.3 += 1 } else { counts.2 += 1 }
+  }
+
+  expect listed == map.choices.map(mapped => {
+    choice = mapped.choice
+    wish = Wish { mode: choice.mode, peak_size: choice.peak_size, gap_size: choice.gap_size }
+    (Int(choice.from), some(wish), mapped.collected, mapped.wasted)
+  })
+
+  var skipped = List.filled(map.peaks.size, 0)
+  for at, outlet in @drops {
+    if outlet is :tube(_) { continue }
+    liquid = @liquid(map, at)
+    if liquid.peak is some(index) and liquid.wish?.mode == :collect_none { skipped[index] += 1 }
+  }
+
+  expect map.peaks.map(found => found.skipped) == skipped
 }
 
 // Counts the microliters of a peak that went to an outlet that `is_wanted`.
@@ -106,6 +239,9 @@ fn Lab.check(self, map: TubeMap, tubing_volume: Int) {
     expect found.collected == @volume_of(found.peak, tubing_volume, outlet => outlet is :tube(_))
     expect found.wasted == @volume_of(found.peak, tubing_volume, outlet => outlet is :waste)
   }
+
+  @check_choices(map)
+  @check_order()
 }
 
 test "the map agrees with every microliter" (tubing: Small, is_filtered: Bool, steps: List<Step>) {
@@ -123,7 +259,28 @@ test "and so it does in a long run through many racks" (tubing: Small, seed: u32
     lab.take_step(:pump(rng.below(4), rng.below(4)))
     if has_zeros and rng.below(4) == 0 { lab.take_step(:zero) }
     lab.take_step(:overrun(rng.below(4)))
-    if lab.director.order().pump is :pause_for_tubes { lab.director.load_rack(step, 3, capacity) }
+    if lab.director.order().pump is :pause_for_tubes { lab.load(step) }
+  }
+
+  lab.check(lab.director.map(), 7 * tubing)
+}
+
+test "and in a run with many choices, which is ended and flushed" (tubing: Small, seed: u32) {
+  var lab = Lab(7 * tubing, 0), rng = random.new(seed), racks = 0
+  ended_at = 50 + rng.below(100)
+  while lab.director.order().pump is not :finished {
+    for _ in 0..rng.below(3) {
+      lab.take_step(:choose(Mode.all[rng.below(3)], rng.below(4), rng.below(4)))
+    }
+
+    lab.take_step(:pump(rng.below(4), rng.below(2) * rng.below(4)))
+    if rng.below(8) == 0 { lab.take_step(:zero) }
+    if rng.below(4) == 0 { lab.take_step(:overrun(rng.below(4))) }
+    if lab.drops.size >= ended_at { lab.take_step(:finish) }
+    if lab.director.order().pump is :pause_for_tubes {
+      racks += 1
+      lab.load(racks)
+    }
   }
 
   lab.check(lab.director.map(), 7 * tubing)
