@@ -54,6 +54,10 @@ static void test_extreme_reports(void) {
   EXPECT(is_refused(fractions_Director_report_volume(&director, INT64_MIN), fractions_Refusal_volume_went_back));
   EXPECT(is_refused(fractions_Director_report_volume(&director, INT64_MAX), fractions_Refusal_volume_too_large));
   EXPECT(is_refused(fractions_Director_load_rack(&director, 1, -1, 500), fractions_Refusal_unusable_rack));
+  EXPECT(is_refused(fractions_Director_choose(&director, 3, 1, 1), fractions_Refusal_unknown_mode));
+  EXPECT(is_refused(fractions_Director_choose(&director, INT64_MIN, 1, 1), fractions_Refusal_unknown_mode));
+  EXPECT(is_refused(fractions_Director_choose(&director, fractions_Mode_collect_all, INT64_MIN, INT64_MAX),
+                    fractions_Refusal_unusable_size));
   EXPECT(is_accepted(fractions_Director_load_rack(&director, INT64_MIN, INT64_MAX, fractions_max_volume)));
 
   for (int64_t tenth = 0; tenth <= 10; tenth++) {
@@ -163,9 +167,66 @@ static void test_long_run_with_zeros(void) {
   fractions_drop_Director(&director);
 }
 
+// The tubing is so long that all of the choices are in it when the run is ended. They take turns in
+// the first half, and in the second they're all of none. This would take minutes if an order or a
+// mapped peak went through all of the choices.
+static void test_long_run_with_choices(void) {
+  enum { CHOICES = 600000, LENGTH = 100, END = CHOICES * LENGTH, PEAK_SIZE = 30, GAP_SIZE = 50 };
+  const fractions_Mode turns[] = {fractions_Mode_collect_none, fractions_Mode_collect_peaks, fractions_Mode_collect_all};
+  fractions_Settings long_tubing = settings;
+  long_tubing.plumbing.tubing_volume = END;
+  fractions_DirectorOrBadGradient made = fractions_Director_new(&long_tubing, (fractions_GradientPointSlice){ramp, 2});
+  EXPECT(made.kind == fractions_DirectorOrBadGradient_ok);
+  fractions_Director *director = &made.ok;
+  EXPECT(is_accepted(fractions_Director_load_rack(director, 1, END, 500)));
+
+  int64_t pumped = 0;
+  for (; pumped < END; pumped += POLL) {
+    fractions_Director_report_reading(director, triangles(pumped));
+    int64_t index = pumped / LENGTH;
+    fractions_Mode mode = index < CHOICES / 2 ? turns[index % 3] : fractions_Mode_collect_none;
+    EXPECT(is_accepted(fractions_Director_choose(director, mode, PEAK_SIZE, GAP_SIZE - index % 2)));
+
+    fractions_Order order = fractions_Director_order(director);
+    EXPECT(order.outlet.kind == fractions_Outlet_waste && order.until >= pumped + POLL);
+    EXPECT(is_accepted(fractions_Director_report_volume(director, pumped + POLL)));
+  }
+
+  fractions_Director_finish(director);
+  EXPECT(is_refused(fractions_Director_choose(director, turns[0], 1, 1), fractions_Refusal_after_finish));
+  for (fractions_Order order; (order = fractions_Director_order(director)).pump != fractions_Pump_finished;) {
+    EXPECT(order.pump == fractions_Pump_run);
+    EXPECT(is_accepted(fractions_Director_report_volume(director, pumped = order.until)));
+  }
+
+  fractions_TubeMap map = fractions_Director_map(director);
+  EXPECT(pumped == END + END / 2 && map.choices.size == CHOICES && map.peaks.size == END / 2000);
+  for (size_t i = 0; i < map.choices.size; i++) {
+    const fractions_MappedChoice *mapped = &map.choices.data[i];
+    EXPECT(mapped->choice.from == (int64_t)i * LENGTH);
+    EXPECT(mapped->collected + mapped->wasted == (i < CHOICES / 2 ? LENGTH : 0));
+    if (mapped->choice.mode == fractions_Mode_collect_all) EXPECT(mapped->wasted == 0);
+    if (mapped->choice.mode == fractions_Mode_collect_none) EXPECT(mapped->collected == 0);
+  }
+
+  for (size_t i = 0; i < map.tubes.size; i++) {
+    const fractions_MappedTube *mapped = &map.tubes.data[i];
+    EXPECT(mapped->tube.to - mapped->tube.from <= (mapped->shares.size > 0 ? PEAK_SIZE : GAP_SIZE));
+  }
+
+  for (size_t i = 0; i < map.peaks.size; i++) {
+    const fractions_MappedPeak *found = &map.peaks.data[i];
+    EXPECT(found->skipped == found->wasted && (found->skipped > 0) == (i < map.peaks.size / 2));
+  }
+
+  fractions_drop_TubeMap(&map);
+  fractions_drop_Director(director);
+}
+
 int main(void) {
   test_bad_settings();
   test_extreme_reports();
   test_long_run_with_a_polled_pump();
   test_long_run_with_zeros();
+  test_long_run_with_choices();
 }
