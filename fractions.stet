@@ -9,8 +9,8 @@ import ./src/gradient { BadGradient, Blend, Gradient, GradientPoint, are_sorted 
 import ./src/peaks { Detection, Peak, are_kept, have_same_zeros }
 import ./src/routing { Plumbing, Route, route }
 import ./src/spikes { SpikeWidth }
-import ./src/stretches { last_collected_before }
-import ./src/tube_map { TubeMap, microliters_of, tube_map }
+import ./src/stretches { are_alike, is_collected, is_in_peak, last_collected_before, size_for }
+import ./src/tube_map { TubeMap, is_wasted, microliters_of, tube_map }
 import ./src/units { PositiveVolume, Reading, Signal, Volume, max_volume }
 
 // A panic would lose the record of what's in the tubes.
@@ -65,6 +65,12 @@ pub type Refusal =
 // by `flushed_at`, which is 0 if there was never any.
 data Ending { at: Volume, flushed_at: Int }
 
+spec fn Ending.is_exact(self, choices: Choices, peaks: [Peak], delay: Int) -> Bool {
+  end = @flushed_at - delay
+  (@flushed_at == 0 or (end <= @at and is_collected(end - 1, choices, peaks)))
+    and every at in end..@at { not is_collected(at, choices, peaks) }
+}
+
 // One run of a column, starting at a pumped volume of 0, with no rack.
 pub type Director {
   settings: Settings,
@@ -82,6 +88,12 @@ pub type Director {
   claim if @collector.rack is some(rack) { rack.capacity > @settings.plumbing.overrun_volume }
   claim @choices.latest().from <= @collector.pumped
   claim (@ending is not none) == @detector.is_stopped
+  claim if @ending is some(ending) {
+    ending.at <= @collector.pumped and every peak in @detector.peaks() { peak.is_before(ending.at) }
+  }
+  claim if @ending is some(ending) {
+    ending.is_exact(@choices, @detector.peaks(), @settings.plumbing.tubing_volume)
+  }
 
 // Each report claims what it leaves alone, and the rules that all reports keep. A `claim every
 // method` would be shorter, but the C header lists one as not proved even when it is. So it's
@@ -379,20 +391,34 @@ export fn Director.order(self) -> Order {
   claim result.gradient_volume == @gradient_volume
   claim @gradient.passes_through(result.gradient_volume, result.blend)
 
-  // **Offset.** A microliter is ordered into a tube exactly when it was part of a peak as it passed
-  // the detector, one tubing volume earlier.
-  claim every at in pumped..result.until {
-    (result.outlet is :tube(_)) == any peak in peaks { @is_at_outlet(peak, at) }
-  }
+  // **Offset.** A microliter is ordered into a tube exactly when it was to be collected as it
+  // passed the detector, one tubing volume earlier.
+  claim every at in pumped..result.until { (result.outlet is :tube(_)) == @is_wanted(at) }
 
-  // **No mixing.** All that's in that tube, and all that's ordered into it, is of one peak.
-  claim if result.pump is :run and result.outlet is :tube(_) {
-    any peak in peaks {
-      every at in pumped - @collector.volume_in(result.outlet)..result.until {
-        @is_at_outlet(peak, at)
-      }
+  // **No loss.** Nothing that came under all before `finish` is ordered to the waste, and nor is
+  // any of a peak, unless it came under none.
+  spec delay = @settings.plumbing.tubing_volume
+  claim every at in pumped..result.until {
+    if result.outlet is :waste and @choices.has_mode(:collect_all, at - delay) {
+      @ending is some(ending) and at - delay >= ending.at
     }
   }
+
+  claim every at in pumped..result.until {
+    if result.outlet is :waste and is_in_peak(at - delay, peaks) {
+      @choices.has_mode(:collect_none, at - delay)
+    }
+  }
+
+  // **No mixing.** All that's in that tube, and all that's ordered into it, is of one choice, and
+  // of one peak or one gap. It's no more than the size for that liquid.
+  spec started_at = pumped - @collector.volume_in(result.outlet)
+  spec size = size_for(pumped - delay, @choices, peaks)
+  claim if result.pump is :run and result.outlet is :tube(_) {
+    every at in started_at..result.until { @is_like_next(at) }
+  }
+
+  claim if result.pump is :run and result.outlet is :tube(_) { result.until - started_at <= size }
 
   // The tube is one that's really under the outlet.
   claim if result.outlet is :tube(place) {
@@ -401,21 +427,19 @@ export fn Director.order(self) -> Order {
       and 1 <= place.position <= rack.tube_count
   }
 
-  // **No tube is wasted.** A peak stays in its tube until only the room for an overrun is left.
+  // **No tube is wasted.** Such liquid stays in its tube until that has its size, or only the room
+  // for an overrun is left.
   spec overrun = @settings.plumbing.overrun_volume
-  claim if @tube_in_use() is some(tube) and tube.to - tube.from < tube.capacity - overrun {
-    if any peak in peaks {
-      @is_at_outlet(peak, tube.from) and @is_at_outlet(peak, pumped)
-    } {
+  claim if @tube_in_use() is some(tube)
+      and tube.to - tube.from < min(size, tube.capacity - overrun) {
+    if @is_wanted(pumped) and every at in tube.from..pumped { @is_like_next(at) } {
       result.outlet == :tube(tube.place) and result.pump is not :pause_for_tubes
     }
   }
 
   // **Coasting.** What comes out as the pump stops goes where it would if the pump ran. If there's
   // no tube for it, the last one catches it, unless that's brimming.
-  claim if result.pump is not :pause_for_tubes {
-    (result.outlet is :tube(_)) == any peak in peaks { @is_at_outlet(peak, pumped) }
-  }
+  claim if result.pump is not :pause_for_tubes { (result.outlet is :tube(_)) == @is_wanted(pumped) }
 
   claim if result.pump is :pause_for_tubes {
     if @tube_in_use() is some(tube) and tube.to - tube.from < tube.capacity {
@@ -433,21 +457,18 @@ export fn Director.order(self) -> Order {
   }
 
   // **No blind pumping.** The pump is never told to run before the first reading, or further than
-  // `max_unread_volume` past the last. After `finish`, it only runs to flush out a peak.
+  // `max_unread_volume` past the last. After `finish`, it only runs to flush out what's to be
+  // collected.
   claim if result.pump is :run and not @detector.is_stopped {
     @detector.last_read_at is some(last) and result.until <= last + @settings.max_unread_volume
   }
 
-  claim if result.pump is :run and @detector.is_stopped {
-    any peak in peaks {
-      peak.end is some(end) and result.until <= end + @settings.plumbing.tubing_volume
-    }
+  claim if result.pump is :run and @ending is some(ending) {
+    any at in result.until - 1..ending.at + delay { @is_wanted(at) }
   }
 
   // The pump is never paused without a reason.
-  claim if result.pump is :pause_for_tubes {
-    result.tubes_left == 0 and any peak in peaks { @is_at_outlet(peak, pumped) }
-  }
+  claim if result.pump is :pause_for_tubes { result.tubes_left == 0 and @is_wanted(pumped) }
 
   // After `finish` a reading changes nothing, so a pause for one would never end.
   claim if result.pump is :pause_for_reading {
@@ -455,10 +476,9 @@ export fn Director.order(self) -> Order {
       and not (@detector.last_read_at is some(last) and pumped - last < @settings.max_unread_volume)
   }
 
-  // A run that has been ended goes on exactly until no peak is left in the tubing.
+  // A run that has been ended goes on exactly until nothing to be collected is left in the tubing.
   claim (result.pump is :finished)
-    == (@detector.is_stopped
-      and every peak in peaks { peak.is_before(pumped - @settings.plumbing.tubing_volume) })
+    == (@ending is some(ending) and every at in pumped..ending.at + delay { not @is_wanted(at) })
 
   next = @route()
   Order {
@@ -526,6 +546,29 @@ export fn Director.map(self) -> TubeMap {
     found.collected + found.wasted == microliters_of(found.peak.span(), 0, result.pumped, delay)
   }
 
+  // A peak's `skipped` is what came under none and is in no tube.
+  claim every found in result.peaks {
+    found.skipped == range_list(0, result.pumped).count(at => {
+      is_wasted(at, @collector.tubes)
+        and @is_at_outlet(found.peak, at)
+        and @choices.has_mode(:collect_none, at - delay)
+    })
+  }
+
+  // Each choice is listed, with what the tubes and the waste got of the liquid under it.
+  claim result.choices.map(mapped => mapped.choice) == @choices.list
+  claim every mapped in result.choices {
+    mapped.collected == range_list(0, result.pumped).count(at => {
+      not is_wasted(at, @collector.tubes) and @choices.covering(at - delay) == mapped.choice
+    })
+  }
+
+  claim every mapped in result.choices {
+    mapped.wasted == range_list(0, result.pumped).count(at => {
+      is_wasted(at, @collector.tubes) and @choices.covering(at - delay) == mapped.choice
+    })
+  }
+
   tube_map(@collector, @choices, @detector.peaks(), @settings.plumbing.tubing_volume)
 }
 
@@ -535,6 +578,20 @@ export fn Director.baseline(self) -> Signal? { @detector.baseline() }
 // Returns whether the microliter that leaves the outlet at the pumped volume `at` is of this peak.
 spec fn Director.is_at_outlet(self, peak: Peak, at: Int) -> Bool {
   peak.includes(at - @settings.plumbing.tubing_volume)
+}
+
+// Returns whether the microliter that leaves the outlet at the pumped volume `at` is to be
+// collected.
+spec fn Director.is_wanted(self, at: Int) -> Bool {
+  seen_at = at - @settings.plumbing.tubing_volume
+  is_collected(seen_at, @choices, @detector.peaks())
+    and not (@ending is some(ending) and seen_at >= ending.at)
+}
+
+// Returns whether that microliter and the next to leave are of one choice, and of one peak or none.
+spec fn Director.is_like_next(self, at: Int) -> Bool {
+  delay = @settings.plumbing.tubing_volume
+  are_alike(at - delay, @collector.pumped - delay, @choices, @detector.peaks())
 }
 
 // Returns the tube that got the latest microliter, if its rack is still there.

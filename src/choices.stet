@@ -38,6 +38,14 @@ pub type Choices { pub readonly list: List<Choice> }
 
 pub fn Choices.new() -> Choices { Choices { list: [first_choice] } }
 
+// Returns the choice that the microliter `at` is under. What was in the tubing at the start has
+// none.
+pub spec fn Choices.covering(self, at: Int) -> Choice? {
+  @list.last_where(choice => choice.from <= at)
+}
+
+pub spec fn Choices.has_mode(self, mode: Mode, at: Int) -> Bool { @covering(at)?.mode == mode }
+
 pub fn Choices.latest(self) -> Choice { @list[@list.size - 1] }
 
 // Adds a choice, in place of any that was made at the same volume. One that repeats the choice
@@ -52,12 +60,15 @@ pub fn Choices.add(edit self, choice: Choice) {
 
 // Returns the index of the choice that the microliter `at` is under.
 pub fn Choices.index_at(self, at: Volume) -> Int {
+  claim 0 <= result < @list.size and @covering(at) == @list[result]
+
   @list.partition_point(choice => choice.from <= at) - 1
 }
 
 // Returns the liquid that the choice with this index covers.
 pub fn Choices.span_of(self, index: Int) -> Span {
   proved require 0 <= index < @list.size
+  claim every at: Int { result.includes(at) == (@covering(at) == @list[index]) }
 
   Span { start: @list[index].from, end: @list.get(index + 1)?.from }
 }

@@ -2,7 +2,7 @@
 
 import ./choices { Choices }
 import ./collector { Collector, Tube }
-import ./peaks { Peak }
+import ./peaks { Peak, are_in_order }
 import ./stretches { stretch_at }
 import ./units { PositiveVolume, Volume }
 
@@ -25,6 +25,8 @@ pub fn route(
   plumbing: Plumbing,
   limit: Int,
 ) -> Route {
+  proved require are_in_order(peaks)
+
   (pumped, delay) = (collector.pumped, plumbing.tubing_volume)
   stretch = stretch_at(max(pumped - delay, 0), choices, peaks)
   until = if stretch.span.end is some(end) { min(limit, end + delay) } else { limit }

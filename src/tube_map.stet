@@ -43,6 +43,12 @@ pub spec fn microliters_of(span: Span, from: Int, to: Int, delay: Int) -> Int {
   range_list(from, to).count(at => span.includes(at - delay))
 }
 
+// Returns whether the microliter that left the outlet at the pumped volume `at` is in none of
+// these.
+pub spec fn is_wasted(at: Int, tubes: [Tube]) -> Bool {
+  every tube in tubes { not (tube.from <= at < tube.to) }
+}
+
 pub fn tube_map(collector: Collector, choices: Choices, peaks: [Peak], delay: Volume) -> TubeMap {
   proved require are_in_order(peaks)
 
@@ -105,8 +111,21 @@ fn map_peak(peak: Peak, choices: Choices, collector: Collector, delay: Volume) -
 
 // An overrun can put liquid that was under none in a tube, and then it wasn't skipped.
 fn skipped_of(peak: Peak, choices: Choices, collector: Collector, delay: Volume) -> Int {
+  claim result == range_list(0, collector.pumped).count(at => {
+    is_wasted(at, collector.tubes)
+      and peak.includes(at - delay)
+      and choices.has_mode(:collect_none, at - delay)
+  })
+
   var skipped = 0
   for index in choices.index_at(peak.start)..choices.list.size {
+    invariant skipped == range_list(0, collector.pumped).count(at => {
+      is_wasted(at, collector.tubes)
+        and peak.includes(at - delay)
+        and choices.has_mode(:collect_none, at - delay)
+        and (index == choices.list.size or at - delay < choices.list[index].from)
+    })
+
     choice = choices.list[index]
     if peak.is_before(choice.from) { break }
     if choice.mode is :collect_none {
@@ -121,7 +140,9 @@ fn fate_of(span: Span, collector: Collector, delay: Volume) -> Fate {
   claim result.collected
     == collector.tubes.sum(tube => microliters_of(span, tube.from, tube.to, delay))
   claim result.collected + result.wasted == microliters_of(span, 0, collector.pumped, delay)
+  claim result.wasted == wasted_of(span, collector.tubes, 0, collector.pumped, delay)
 
+  proof rest_is_wasted(span, collector.tubes, collector.pumped, delay)
   tubes = collector.tubes
   first = tubes.partition_point(tube => tube.to <= span.start + delay)
   var collected = 0
@@ -155,4 +176,33 @@ proof fn count_is_overlap(span: Span, from: Int, to: Int, delay: Int) {
   claim microliters_of(span, from, to, delay) == max(last - max(from, span.start + delay), 0)
 
   if from < to { count_is_overlap(span, from, to - 1, delay) }
+}
+
+spec fn wasted_of(span: Span, tubes: [Tube], from: Int, to: Int, delay: Int) -> Int {
+  range_list(from, to).count(at => is_wasted(at, tubes) and span.includes(at - delay))
+}
+
+// Tubes don't overlap, so what's left when their shares are taken away is what's in none of them.
+proof fn rest_is_wasted(span: Span, tubes: [Tube], pumped: Int, delay: Int) {
+  require every tube in tubes { tube.from < tube.to <= pumped }
+  require every j in 0..tubes.size {
+    every i in 0..j { tubes[i].to <= tubes[j].from }
+  }
+
+  decreases tubes.size
+  claim wasted_of(span, tubes, 0, pumped, delay)
+    == microliters_of(span, 0, pumped, delay)
+      - tubes.sum(tube => microliters_of(span, tube.from, tube.to, delay))
+
+  if tubes.last() is some(last) {
+    earlier = tubes[..tubes.size - 1]
+    rest_is_wasted(span, earlier, last.from, delay)
+    range_list_join(0, last.from, last.to)
+    range_list_join(0, last.to, pumped)
+    prove wasted_of(span, tubes, 0, last.from, delay)
+      == wasted_of(span, earlier, 0, last.from, delay)
+    prove wasted_of(span, tubes, last.from, last.to, delay) == 0
+    prove wasted_of(span, tubes, last.to, pumped, delay)
+      == microliters_of(span, last.to, pumped, delay)
+  }
 }
