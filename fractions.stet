@@ -118,6 +118,11 @@ export fn Director.new(settings: Settings, gradient: [GradientPoint]) -> Directo
     result.detector.last_read_at is none and not result.detector.is_stopped
   }
 
+  claim if succeeds {
+    result.choices.list
+      == [Choice { from: 0, mode: :collect_peaks, peak_size: max_volume, gap_size: max_volume }]
+  }
+
   detector = Detector.new(settings.detection, settings.spike_width)
   Director {
     settings,
@@ -297,10 +302,50 @@ export fn Director.zero(edit self) fails Refusal {
 // any choice that was made at the same volume, and one that repeats the choice in force changes
 // nothing.
 export fn Director.choose(edit self, mode: Int, peak_size: Int, gap_size: Int) fails Refusal {
+  spec is_open = not old @detector.is_stopped
+  spec is_mode = 0 <= mode < Mode.all.size
+  spec are_sizes = 1 <= peak_size <= max_volume and 1 <= gap_size <= max_volume
+  claim succeeds == (is_open and is_mode and are_sizes)
+  claim (fails :after_finish) == not is_open
+  claim (fails :unknown_mode) == (is_open and not is_mode)
+  claim (fails :unusable_size) == (is_open and is_mode and not are_sizes)
   claim if fails { identical(self, old self) }
   claim identical(self, Director { ..old self, choices: @choices })
   claim @keeps_blend_steady(old self)
   claim @keeps_peaks(old self)
+
+  // All liquid from here on is under a choice with this mode and these sizes.
+  spec pumped = old @collector.pumped
+  claim every at: Int {
+    if succeeds and at >= pumped {
+      @choices.covering(at) is some(choice)
+        and Int(choice.mode) == mode
+        and choice.peak_size == peak_size
+        and choice.gap_size == gap_size
+    }
+  }
+
+  // It's a new one, made here, unless it repeats the choice for the microliter before. Either way,
+  // no trace is left of one that was made here earlier.
+  spec earlier = (old @choices).list.filter(choice => choice.from < pumped)
+  claim if succeeds {
+    latest = @choices.latest()
+    if earlier.last() is some(previous) and latest.repeats(previous) {
+      @choices.list == earlier
+    } else {
+      @choices.list == earlier + [latest] and latest.from == pumped
+    }
+  }
+
+  // **Nothing is redirected.** What has passed the detector stays under the choice that it had, and
+  // so the outlet and the pump go on as they were, unless there's no tubing.
+  claim every at: Int {
+    if at < pumped { @choices.covering(at) == (old @choices).covering(at) }
+  }
+
+  claim if @settings.plumbing.tubing_volume > 0 {
+    @order().outlet == (old self).order().outlet and @order().pump == (old self).order().pump
+  }
 
   // The mode is a plain number, since a bad value of the type Mode would abort the C program.
   if @detector.is_stopped { fail :after_finish }
@@ -364,7 +409,15 @@ export fn Director.finish(edit self) {
   claim @keeps_blend_steady(old self)
   claim @keeps_peaks(old self)
 
-  // An open peak is cut off at the pumped volume, so all of it that's in the tubing is collected.
+  // Only the first call counts.
+  claim if old @detector.is_stopped {
+    identical(self, old self)
+  } else {
+    @ending?.at == @collector.pumped
+  }
+
+  // An open peak is cut off at the pumped volume, so all of it that's in the tubing is still a
+  // peak.
   claim @detector.is_stopped
   claim @detector.peaks() == (old @detector).peaks().map(peak => {
     if peak.end is none { Peak { ..peak, end: @collector.pumped } } else { peak }
@@ -419,6 +472,14 @@ export fn Director.order(self) -> Order {
   }
 
   claim if result.pump is :run and result.outlet is :tube(_) { result.until - started_at <= size }
+
+  // An order for the waste isn't cut short. It lasts until the pump has to stop, or until liquid
+  // comes that's to be collected, or that's unlike the run's liquid before it.
+  claim if result.pump is :run and result.outlet is :waste and result.until < @pump_limit() {
+    seen_at = result.until - delay
+    @is_wanted(result.until)
+      or (seen_at > 0 and not are_alike(seen_at - 1, seen_at, @choices, peaks))
+  }
 
   // The tube is one that's really under the outlet.
   claim if result.outlet is :tube(place) {

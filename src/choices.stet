@@ -25,6 +25,8 @@ pub const first_choice = Choice {
 }
 
 pub fn Choice.repeats(self, other: Choice) -> Bool {
+  claim result == (Choice { ..self, from: other.from } == other)
+
   @mode == other.mode and @peak_size == other.peak_size and @gap_size == other.gap_size
 }
 
