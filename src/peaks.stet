@@ -31,7 +31,11 @@ pub data Peak {
   was_ended_by_zero: Bool = false,
 }
 
-pub fn Peak.span(self) -> Span { Span { start: @start, end: @end } }
+pub fn Peak.span(self) -> Span {
+  claim every at: Int { result.includes(at) == @includes(at) }
+
+  Span { start: @start, end: @end }
+}
 
 // Returns whether all of the peak passed the detector before the microliter `at`.
 pub fn Peak.is_before(self, at: Int) -> Bool { @end is some(end) and end <= at }

@@ -68,6 +68,7 @@ pub fn last_collected_before(volume: Volume, choices: Choices, peaks: [Peak]) ->
 
   var end = volume
   while end > 0 {
+    // Nothing that has been passed over is collected.
     invariant end <= volume and every at in end..volume { not is_collected(at, choices, peaks) }
     decreases end
 

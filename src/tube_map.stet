@@ -147,7 +147,6 @@ fn fate_of(span: Span, collector: Collector, delay: Volume) -> Fate {
   first = tubes.partition_point(tube => tube.to <= span.start + delay)
   var collected = 0
   for index in first..tubes.size {
-    invariant 0 <= collected <= if index == 0 { 0 } else { tubes[index - 1].to }
     invariant collected
       == tubes[..index].sum(tube => microliters_of(span, tube.from, tube.to, delay))
 
@@ -198,7 +197,6 @@ proof fn rest_is_wasted(span: Span, tubes: [Tube], pumped: Int, delay: Int) {
     earlier = tubes[..tubes.size - 1]
     rest_is_wasted(span, earlier, last.from, delay)
     range_list_join(0, last.from, last.to)
-    range_list_join(0, last.to, pumped)
     prove wasted_of(span, tubes, 0, last.from, delay)
       == wasted_of(span, earlier, 0, last.from, delay)
     prove wasted_of(span, tubes, last.from, last.to, delay) == 0
