@@ -40,7 +40,6 @@ None.
 
 ## Other rules
 - Where these notes say that a peak is collected or that solvent goes to waste, that's under peaks.
-  A choice changes where peaks and gaps go, and never how they're found or when the blend is held.
 - A run starts at a pumped volume of 0 with no rack, and the pump waits for the first reading. What
   was in the tubing goes to waste. The first readings are taken to be solvent, and set the baseline.
 - Only the first reading at each pumped volume counts.
@@ -74,8 +73,7 @@ None.
 - During a pause for tubes, the outlet stays over the last tube to catch what the pump coasts, even
   if that's of the next peak, gap or choice, or takes the tube past its size. It goes to waste once
   that tube is brimming or its rack is gone.
-- A choice whose mode is none of the three is refused with `unknown_mode`, since rule 7 doesn't let
-  it stop the program. `after_finish` wins over that reason, and that one over `unusable_size`.
+- If a choice could be refused for several reasons, `after_finish` wins, and then `unknown_mode`.
 - If the pump runs on after the run is finished, the map counts that liquid under the last choice.
 - Tubes are used in order from position 1. A rack whose id has been seen goes on after its last used
   tube, so a rack that's been refilled with clean tubes needs a new id.

@@ -3,7 +3,8 @@ A library for the C program that runs a chromatography column. That program repo
 volume, the detector's readings and rack changes. The library follows the drifting baseline, finds
 peaks, splits them at valleys, and orders the liquid to waste or to a fresh tube, one tubing volume
 after the detector saw it. It holds the solvent blend during a peak, pauses the pump when the tubes
-run out, and returns a map of tubes to peaks.
+run out, and returns a map of tubes to peaks. The operator can also choose to collect everything or
+nothing, and how much goes in each tube.
 
 ## Build it and run the demo
     stet release fractions.stet --lib c -o dist/c
@@ -27,8 +28,8 @@ settings and a solvent gradient, and then repeat this:
 
 1. Call `report_volume` with the total that's been pumped. This comes first, since the new liquid is
    booked to the order that was standing.
-2. Report whatever else has happened, with `report_reading`, `zero`, `load_rack` or `remove_rack`. To
-   end the run, call `finish`.
+2. Report whatever else has happened, with `report_reading`, `zero`, `choose`, `load_rack` or
+   `remove_rack`. To end the run, call `finish`.
 3. Call `order`, and set the outlet and the blend as it says. If its `pump` is `run`, pump up to
    `until` at most. Otherwise stop the pump, until there's a rack or a reading. The run is over when
    it's `finished`.
@@ -50,6 +51,8 @@ aborts `new`, so call it as the demo does, by `fractions_try_Director_new`.
 | `settle_volume` | How long the signal stays level before a peak is over. About a quarter of a peak's width. |
 | `spike_width` | How many readings bubbles can spoil, of any `2 * spike_width + 1` in a row. |
 | `max_unread_volume` | How far the pump may go without a reading. |
+
+The rest of this section is about a run that collects peaks, as one does until there's a choice.
 
 The tubing is the library's only time to think. To catch all of a peak's front, `spike_width + 1`
 readings have to fit in it. To cut at the very bottom of a valley, the rise of `valley_depth` has to
@@ -84,6 +87,39 @@ the solvent's recovery, and it's taken for that.
 that comes before then is measured from the old level, so it's noticed later, or if it's small, not
 at all.
 
+## Choosing what is collected
+    fractions_Director_choose(&director, fractions_Mode_collect_all, 3000, 18000);
+
+A choice has a mode, a peak size and a gap size. A gap is the liquid before, between or after peaks.
+In every mode, peaks are found and mapped, and the blend is held for them alone.
+
+| Mode | What goes to tubes | When to use it |
+|-|-|-|
+| `collect_peaks` | Peaks | When the compounds show up well. It takes the fewest tubes. |
+| `collect_all` | Peaks and gaps | For a compound that hardly absorbs, a weak and broad one, or a sample that can't be replaced. It also saves what a short tubing or a mistaken zero would lose. The pump pauses for tubes in a gap too. |
+| `collect_none` | Nothing | To skip what you know that you don't want, such as a solvent front. It needs no rack. |
+
+**Under `collect_none`, even a peak goes to waste,** and nothing pauses or warns. A compound that
+comes early, or along with the solvent front, is lost, and so is all the rest if nobody chooses
+again. A later choice can't save what's already in the tubing. The map gives each peak's `skipped`
+volume, which is the part of `wasted` that came under `collect_none`.
+
+A tube is ordered no more than the size for its liquid, and still keeps room for an overrun, which
+may take it past that size. Use a small peak size where compounds overlap with no valley, as beside
+a shoulder, so that the pure tubes can be kept apart from the mixed ones. A large gap size saves
+tubes. Each peak, gap and choice starts a fresh tube.
+
+A choice covers the liquid that passes the detector from the last reported volume until the next
+choice, so it reaches the outlet one tubing volume later. A run starts with `collect_peaks` and both
+sizes at `max_volume`, a million liters. What was in the tubing at the start goes to waste, and so
+does what passes the detector after `finish`. A choice replaces any that was made at the same
+volume, and one that repeats the choice in force changes nothing. The map's `choices` lists them,
+each with what the tubes and the waste have really got of its liquid.
+
+A choice is refused with `unusable_size` if either size is under 1 or over `max_volume`, whatever
+the mode, with `unknown_mode` if its mode is none of the three, and with `after_finish` once the run
+has been ended.
+
 ## When to zero
 Call `zero` when the operator knows that the detector is seeing plain solvent, and the baseline is
 somewhere else. Mostly that's a peak that doesn't end, because the solvent's signal has stepped up,
@@ -97,40 +133,46 @@ still goes to its tubes. A zero is refused with `no_filtered_reading` until ther
 `2 * spike_width + 1` readings, and with `after_finish` once the run has been ended.
 
 The library takes the operator's word. **A zero on a real compound sends the rest of that compound
-to waste,** and the flat top of a saturated detector looks just like a step. The map doesn't count
-that as lost, but it marks the peak `was_ended_by_zero`. The baseline is then too high until the
-signal is level again, so a compound that follows closely can be lost too. A zero in a dip leaves
-the baseline too low, and the recovery is collected as a step up.
+to waste,** except under `collect_all`, and the flat top of a saturated detector looks just like a
+step. The map doesn't count that as lost, but it marks the peak `was_ended_by_zero`. The baseline is
+then too high until the signal is level again, so a compound that follows closely can be lost too. A
+zero in a dip leaves the baseline too low, and the recovery is collected as a step up.
 
 ## What's proved
 Here a peak means one that the library has found so far. Where a peak ends by itself, and where in a
 valley it's cut, are only tested. The released header lists each call's claims, and all of them are
 proved.
 
+Liquid is *to be collected* if it passed the detector before `finish`, either under `collect_all`,
+or as part of a peak under `collect_peaks`.
+
 **The liquid and the tubes**
 - Each pumped microliter is booked to exactly one tube or to the waste, as was ordered.
 - No tube overflows, as long as the pump never passes `until` by more than `overrun_volume`.
-- While the pump is told to run, a microliter is ordered into a tube exactly when it was part of a
-  peak one tubing volume earlier. So a peak with no tube to go to stops the pump.
-- The pump is never told to run a peak into a tube that holds anything else, or that isn't in the
-  rack. A tube that the outlet has left for other liquid is never filled again.
-- A peak stays in the tube that was started for it until only `overrun_volume` of room is left, or
-  the rack is taken away.
+- While the pump is told to run, a microliter is ordered into a tube exactly when it's to be
+  collected, one tubing volume after it passed the detector. So such liquid with no tube to go to
+  stops the pump, and a peak is only ordered to waste where it came under `collect_none`.
+- When the pump is told to run into a tube, that tube is in the rack. All that it holds and is
+  ordered is of one choice, and of one peak or one gap, and is no more than the size for that
+  liquid. A tube that the outlet has left for other liquid is never filled again.
+- Such liquid stays in its tube until that has its size, or only `overrun_volume` of room is left,
+  or the rack is taken away.
 - During a pause for tubes, the outlet stays over the tube that's in use unless that's brimming, to
-  catch what the pump coasts. In any other pause it's over a tube exactly when a peak is at the
-  outlet.
+  catch what the pump coasts. In any other pause it's over a tube exactly when the liquid at the
+  outlet is to be collected.
 - A rack's tubes are used in order, and `tubes_left` is the number that have had no liquid.
 - A rack is accepted exactly when it has a tube, its tubes hold more than `overrun_volume` and at
   most `max_volume`, and it still has every tube that was filled under its id, at the same size.
 - The map lists, for each tube, every peak that it got any of, once, with the exact volume, and no
-  other. Each peak's collected and wasted volumes are exact too.
+  other. Each peak's collected, wasted and skipped volumes are exact too. It lists every choice,
+  with exactly what the tubes and the waste got of its liquid.
 
 **The pump and the blend**
 - Until `finish`, the pump is never told to run before the first reading, or further than
-  `max_unread_volume` past the last. After that it only runs until no peak is left in the tubing,
-  and the run is finished exactly then.
-- The pump is only paused for tubes while a peak is at the outlet and the rack has none left, and
-  only paused for a reading when one is due, which is never after `finish`.
+  `max_unread_volume` past the last. After that it only runs until nothing that's to be collected is
+  left in the tubing, and the run is finished exactly then.
+- The pump is only paused for tubes while the liquid at the outlet is to be collected and the rack
+  has none left, and only paused for a reading when one is due, which is never after `finish`.
 - The ordered blend doesn't change from when a peak is noticed until it's known to have ended.
 - The blend is the gradient's, rounded toward the point before. The gradient moves on by just what's
   pumped outside holds.
@@ -175,7 +217,16 @@ going.
   been the first. A second zero with no new filtered reading changes nothing.
 - Whatever came before, no peak starts and the blend isn't held until `finish`, for as long as every
   reading after the zeroed one is exactly at its level. So that solvent is never ordered to a tube
-  while the pump runs.
+  while the pump runs, except under `collect_all`.
+
+**Choices**
+- A choice is accepted exactly when its mode and both sizes are in range and `finish` hasn't come.
+  Its mode and sizes then apply to all liquid from the last reported volume on. No other report
+  changes the choices.
+- It leaves no trace of an earlier one at the same volume, and isn't listed if it repeats the one
+  before.
+- Liquid that had passed the detector stays under the choice that it had. No peak or tube changes,
+  nor the blend or its hold.
 
 **Bad input**
 - A refused report changes nothing, and gives the right reason. No report can make the library
@@ -191,8 +242,10 @@ going.
 - That a run goes on to find the same peaks after a zero as a new run would, and that a zero works on
   a solvent with noise and drift.
 - That the readings in which peaks are found are exactly the spike filter's.
-- Calls from C, including a run of 200 liters and 100,000 peaks with a pump that overruns, and one
-  with 500,000 zeros.
+- That a run with no choice gets the very orders that it did before there were choices. The demo and
+  the worked examples make no choice, and expect what they did then.
+- Calls from C, including a run of 200 liters and 100,000 peaks with a pump that overruns, one with
+  500,000 zeros, and one with 600,000 choices in the tubing at once.
 - That a report which is added later has the claims that all reports share (test/header.sh).
 
 The ranges of the settings and the gradient's points are checked at run time, by `new`.

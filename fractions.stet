@@ -249,7 +249,7 @@ export fn Director.report_reading(edit self, signal: Signal) {
 // Reports that the latest reading to have come out of the spike filter is plain solvent. That's the
 // one from `spike_width` readings ago. It becomes the baseline, any open peak ends at its volume,
 // and peaks are then found as if the run had begun with it. If it was really a compound's, the rest
-// of that compound goes to waste.
+// of that compound is taken for a gap, and goes to waste unless all is being collected.
 export fn Director.zero(edit self) fails Refusal {
   claim (fails :after_finish) == old @detector.is_stopped
   claim (fails :no_filtered_reading)
@@ -488,8 +488,8 @@ export fn Director.order(self) -> Order {
       and 1 <= place.position <= rack.tube_count
   }
 
-  // **No tube is wasted.** Such liquid stays in its tube until that has its size, or only the room
-  // for an overrun is left.
+  // **No tube is wasted.** Liquid that's like all that's in the tube stays there until the tube has
+  // its size, or only the room for an overrun is left.
   spec overrun = @settings.plumbing.overrun_volume
   claim if @tube_in_use() is some(tube)
       and tube.to - tube.from < min(size, tube.capacity - overrun) {
