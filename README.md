@@ -99,7 +99,7 @@ In every mode, peaks are found and mapped, and the blend is held for them alone.
 | `collect_all` | Peaks and gaps | For a compound that hardly absorbs, a weak and broad one, or a sample that can't be replaced. It also saves what a short tubing or a mistaken zero would lose. The pump pauses for tubes in a gap too. |
 | `collect_none` | Nothing | To skip what you know that you don't want, such as a solvent front. It needs no rack. |
 
-**Under `collect_none`, even a peak goes to waste,** and nothing pauses or warns. A compound that
+**Under `collect_none`, even a peak goes to waste,** with no pause and no warning. A compound that
 comes early, or along with the solvent front, is lost, and so is all the rest if nobody chooses
 again. A later choice can't save what's already in the tubing. The map gives each peak's `skipped`
 volume, which is the part of `wasted` that came under `collect_none`.
