@@ -1,7 +1,12 @@
 # Notes
 
 ## Open questions
-None.
+- **What should an advance do during a peak?** Its ticket has the blend jump at once, and makes no
+  exception for a peak, but rule 5 says that the blend doesn't change during one. Rule 5 is kept, so
+  an advance that would change the blend while a peak is open is refused with `peak_holds_blend`.
+  The operator sends it again once the peak has ended or been zeroed. So an advance can bring a slow
+  compound out sooner, but can't hurry one that's already coming off. The other ways are to remember
+  the advance until the peak ends, or to make it an exception to rule 5.
 
 ## Rules that must always hold
 1. Every microliter that I pump is in exactly one tube or in the waste, and it's the one that was
@@ -36,7 +41,11 @@ None.
 12. Liquid that passed the detector under all, before the run was ended, is never ordered to waste
     while the pump is told to run, whatever the detector reads.
 13. A choice never redirects liquid that had already passed the detector.
-14. A run with no choice gets the same orders, tubes and peaks as it did before there were choices.
+14. A run with no choice gets the same orders, tubes and peaks as it did before there were choices,
+    apart from what rule 16 lets an advance change.
+15. The gradient's volume never goes back.
+16. An advance changes nothing but the gradient's volume and the blend. Given the same readings and
+    other reports, a run has the same outlets, pauses, baseline and map as it would without it.
 
 ## Other rules
 - Where these notes say that a peak is collected or that solvent goes to waste, that's under peaks.
@@ -65,6 +74,13 @@ None.
 - If a zero could be refused for both reasons, the reason is `after_finish`.
 - The blend is held from when a peak is noticed until it's known to have ended or there's a zero, and
   after `finish`. The gradient then goes on from where it was held, and doesn't catch up.
+- An advance moves the gradient at once to a volume of its own, not a pumped one. It needs no rack
+  and no reading. It's refused if it goes back or over a million liters, or comes after `finish`.
+- During a peak, an advance is still accepted if the gradient has the held blend at that volume.
+- If an advance could be refused for several reasons, `after_finish` wins, and `peak_holds_blend`
+  comes last.
+- The gradient's volume stops at a million liters, even where these notes say that it moves on. The
+  run goes on.
 - If the pump runs past an order, the liquid is recorded where it really went, even if that
   overfilled a tube.
 - With no rack, the pump keeps running until liquid that's to be collected reaches the outlet.
