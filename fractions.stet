@@ -1,6 +1,6 @@
 // Directs a fraction collector. The program that owns the hardware reports the pumped volume, the
-// detector's readings, rack changes and the operator's zeros and choices, and after each round of
-// reports it asks for a new order.
+// detector's readings, rack changes and the operator's zeros, choices and advances, and after each
+// round of reports it asks for a new order.
 
 import ./src/choices { Choice, Choices, Mode }
 import ./src/collector { Collector, Outlet, Rack, Tube }
@@ -38,7 +38,8 @@ pub data Order {
   until: Int,
   blend: Blend,
   is_blend_held: Bool,
-  // How far the gradient has got, which is the pumped volume less what was pumped during holds.
+  // How far the gradient has got. It moves on by what's pumped outside holds, jumps at an advance,
+  // and stops at `max_volume`.
   gradient_volume: Volume,
   // The fresh tubes in the rack, including one that this order is about to start.
   tubes_left: Int,
@@ -54,12 +55,14 @@ pub type Refusal =
   | rack_differs
   // A zero has to wait for the first `2 * spike_width + 1` readings.
   | no_filtered_reading
-  // A zero or a choice came after `finish`.
+  // A zero, a choice or an advance came after `finish`.
   | after_finish
   // A choice's sizes have to be from 1 to `max_volume`.
   | unusable_size
   // A choice's mode has to be the number of a Mode.
   | unknown_mode
+  // An advance would have changed the blend during a peak. Send it again once the hold is over.
+  | peak_holds_blend
 
 // The run was ended at the pumped volume `at`. The last liquid to be collected has left the outlet
 // by `flushed_at`, which is 0 if there was never any.
@@ -81,7 +84,6 @@ pub type Director {
   gradient_volume: Volume = 0,
   ending: Ending? = none,
 }
-  claim @gradient_volume <= @collector.pumped
   claim @detector.detection == @settings.detection
     and @detector.filter.width == @settings.spike_width
   claim if @detector.last_read_at is some(last) { last <= @collector.pumped }
@@ -103,7 +105,9 @@ export fn Director.new(settings: Settings, gradient: [GradientPoint]) -> Directo
     fails BadGradient {
   claim succeeds == (gradient.size > 0 and are_sorted(gradient))
   claim if succeeds {
-    result.settings == settings and result.gradient.points == gradient
+    result.settings == settings
+      and result.gradient.points == gradient
+      and result.gradient_volume == 0
   }
 
   claim if succeeds {
@@ -176,9 +180,10 @@ export fn Director.report_volume(edit self, pumped: Int) fails Refusal {
     if (old @collector).nothing_overflowed() { @collector.nothing_overflowed() }
   }
 
-  // The gradient moves on with the pump, except while it's held.
+  // The gradient moves on with the pump, except while it's held, and stops at `max_volume`.
+  spec moved = if order.is_blend_held { 0 } else { added }
   claim if succeeds {
-    @gradient_volume == order.gradient_volume + if order.is_blend_held { 0 } else { added }
+    @gradient_volume == min(order.gradient_volume + moved, max_volume)
   }
 
   if pumped < @collector.pumped { fail :volume_went_back }
@@ -186,7 +191,10 @@ export fn Director.report_volume(edit self, pumped: Int) fails Refusal {
   if to == @collector.pumped { return }
 
   next = @route()
-  if not @is_blend_held() { @gradient_volume += to - @collector.pumped }
+  if not @is_blend_held() {
+    @gradient_volume = min(@gradient_volume + to - @collector.pumped, max_volume)
+  }
+
   if next.tube is some(tube) { @collector.pour(tube, to) } else { @collector.discard(to) }
 }
 
@@ -355,6 +363,25 @@ export fn Director.choose(edit self, mode: Int, peak_size: Int, gap_size: Int) f
     peak_size: PositiveVolume.of(peak_size) else fail :unusable_size,
     gap_size: PositiveVolume.of(gap_size) else fail :unusable_size,
   })
+}
+
+// Reports that the gradient is to jump ahead to `gradient_volume`, and go on from there. That's in
+// the gradient's own volume, as its points and the order give it, and not in pumped volume. During
+// a peak it's refused if it would change the blend.
+export fn Director.advance(edit self, gradient_volume: Int) fails Refusal {
+  claim if fails { identical(self, old self) }
+  claim identical(self, Director { ..old self, gradient_volume: @gradient_volume })
+  claim @keeps_blend_steady(old self)
+  claim @keeps_peaks(old self)
+
+  if @detector.is_stopped { fail :after_finish }
+  if gradient_volume < @gradient_volume { fail :volume_went_back }
+  to = Volume.of(gradient_volume) else fail :volume_too_large
+  if @is_blend_held() and @gradient.blend_at(to) != @gradient.blend_at(@gradient_volume) {
+    fail :peak_holds_blend
+  }
+
+  @gradient_volume = to
 }
 
 // Reports that a rack is now under the outlet, in place of any other. Each of its tubes holds
