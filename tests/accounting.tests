@@ -2,7 +2,7 @@
 // that the test keeps of every single microliter.
 
 import random
-import ../fractions { Director, Settings }
+import ../fractions { Director, Order, Refusal, Settings }
 import ../src/choices { Mode }
 import ../src/collector { Outlet, Place }
 import ../src/gradient { GradientPoint }
@@ -21,6 +21,7 @@ type Step =
   | unload
   | zero
   | choose(Mode, Small, Small)
+  | advance(Small)
   | finish
 
 const overrun_volume = 3
@@ -28,6 +29,17 @@ const capacity = 12
 
 // The last two are more than a tube may be ordered.
 const sizes = [1, 4, 10, max_volume]
+
+// How far an advance tries to move the gradient.
+const jumps = [-1, 0, 30, max_volume - 40]
+
+// The blend is level at first, so that some advances don't change it.
+const ramp: List<GradientPoint> = [
+  GradientPoint { volume: 50, blend: 0 },
+  GradientPoint { volume: 10_050, blend: 10_000 },
+]
+
+fn blend_at(gradient_volume: Int) -> Int { (gradient_volume - 50).clamp(0, 10_000) }
 
 type Wish { mode: Mode, peak_size: Int, gap_size: Int }
 
@@ -40,6 +52,7 @@ type Lab {
     (0, Wish { mode: :collect_peaks, peak_size: max_volume, gap_size: max_volume }),
   ],
   ended_at: Int? = none,
+  gradient_volume: Int = 0,
   // Where each microliter went.
   drops: List<Outlet> = [],
   has_run_away: Bool = false,
@@ -53,7 +66,7 @@ fn Lab.new(tubing_volume: Int, spike_width: Int) -> Lab {
     max_unread_volume: 6,
   }
 
-  var director = Director.new(settings, [GradientPoint { volume: 0, blend: 0 }])
+  var director = Director.new(settings, ramp)
   director.load_rack(0, 3, capacity)
   director.report_reading(0)
   Lab { director, tubing_volume }
@@ -62,7 +75,12 @@ fn Lab.new(tubing_volume: Int, spike_width: Int) -> Lab {
 fn Lab.pump_to(edit self, pumped: Int) {
   @check_order()
   outlet = @director.order().outlet
-  while @drops.size < pumped { @drops.push(outlet) }
+  is_held = @ended_at is not none or @is_in_peak()
+  while @drops.size < pumped {
+    @drops.push(outlet)
+    if not is_held and @gradient_volume < max_volume { @gradient_volume += 1 }
+  }
+
   @director.report_volume(@drops.size)
 }
 
@@ -91,6 +109,7 @@ fn Lab.take_step(edit self, step: Step) {
       @director.choose(Int(mode), sizes[peak], sizes[gap]) catch :after_finish { return }
       @wishes.push((@drops.size, Wish { mode, peak_size: sizes[peak], gap_size: sizes[gap] }))
     }
+    :advance(jump) => @advance(@gradient_volume + jumps[jump])
     :finish => {
       @director.finish()
       @ended_at = @ended_at else @drops.size
@@ -101,6 +120,27 @@ fn Lab.take_step(edit self, step: Step) {
 fn Lab.load(edit self, id: Int) {
   @director.load_rack(id, 3, capacity)
   @rack = id
+}
+
+fn Lab.is_in_peak(self) -> Bool { @director.map().peaks.any(found => found.peak.end is none) }
+
+fn Lab.refusal_of_advance(self, to: Int) -> Refusal? {
+  if @ended_at is not none { return :after_finish }
+  if to < @gradient_volume { return :volume_went_back }
+  if to > max_volume { return :volume_too_large }
+  if @is_in_peak() and blend_at(to) != blend_at(@gradient_volume) { return :peak_holds_blend }
+  none
+}
+
+fn Lab.advance(edit self, to: Int) {
+  expected = @refusal_of_advance(to)
+  @director.advance(to) catch refusal {
+    expect expected == refusal
+    return
+  }
+
+  expect expected is none
+  @gradient_volume = to
 }
 
 // What a microliter is, as far as is known. It's in a gap if `peak` is none.
@@ -163,6 +203,7 @@ fn Lab.check_order(self) {
   tubing = List.filled_by(@tubing_volume, offset => @size_for(map, pumped + offset))
   is_over = @ended_at is not none and tubing.all(size => size is none)
   expect (order.pump is :finished) == is_over
+  expect order.gradient_volume == @gradient_volume and order.blend == blend_at(@gradient_volume)
 
   next = @next_outlet(map)
   expect (order.pump is :pause_for_tubes) == (next is none)
@@ -284,4 +325,41 @@ test "and in a run with many choices, which is ended and flushed" (tubing: Small
   }
 
   lab.check(lab.director.map(), 7 * tubing)
+}
+
+test "advances change nothing but the gradient's volume and the blend" (tubing: Small, seed: u32) {
+  var advanced = Lab(7 * tubing, 0), plain = Lab(7 * tubing, 0), rng = random.new(seed)
+  for round in 1..=40 {
+    var steps: List<Step> = [:pump(rng.below(4), rng.below(2) * rng.below(4))]
+    if rng.below(4) == 0 { steps.push(:zero) }
+    if rng.below(4) == 0 {
+      steps.push(:choose(Mode.all[rng.below(3)], rng.below(4), rng.below(4)))
+    }
+
+    if rng.below(4) == 0 { steps.push(:overrun(rng.below(4))) }
+    if round == 35 { steps.push(:finish) }
+
+    for step in steps {
+      plain.take_step(step)
+      advanced.take_step(step)
+      advanced.take_step(:advance(rng.below(4)))
+      advanced.check_order()
+
+      order = advanced.director.order()
+      expect order == Order {
+        ..plain.director.order(),
+        gradient_volume: order.gradient_volume,
+        blend: order.blend,
+      }
+
+      expect advanced.director.baseline() == plain.director.baseline()
+    }
+
+    if plain.director.order().pump is :pause_for_tubes {
+      plain.load(round)
+      advanced.load(round)
+    }
+  }
+
+  expect advanced.director.map() == plain.director.map()
 }
