@@ -58,6 +58,8 @@ static void test_extreme_reports(void) {
   EXPECT(is_refused(fractions_Director_choose(&director, INT64_MIN, 1, 1), fractions_Refusal_unknown_mode));
   EXPECT(is_refused(fractions_Director_choose(&director, fractions_Mode_collect_all, INT64_MIN, INT64_MAX),
                     fractions_Refusal_unusable_size));
+  EXPECT(is_refused(fractions_Director_advance(&director, INT64_MIN), fractions_Refusal_volume_went_back));
+  EXPECT(is_refused(fractions_Director_advance(&director, INT64_MAX), fractions_Refusal_volume_too_large));
   EXPECT(is_accepted(fractions_Director_load_rack(&director, INT64_MIN, INT64_MAX, fractions_max_volume)));
 
   for (int64_t tenth = 0; tenth <= 10; tenth++) {
@@ -223,10 +225,53 @@ static void test_long_run_with_choices(void) {
   fractions_drop_Director(director);
 }
 
+// The gradient has a million points, and the blend rises from each to the next, or starts again. The
+// operator tries to skip to the next at every poll. This would take minutes if an advance went
+// through all of the points.
+static void test_long_run_with_advances(void) {
+  enum { POINTS = 1000000, SPACING = 1000000 };
+  static fractions_GradientPoint points[POINTS];
+  for (int64_t i = 0; i < POINTS; i++) points[i] = (fractions_GradientPoint){.volume = i * SPACING, .blend = i % 10000};
+  fractions_DirectorOrBadGradient made = fractions_Director_new(&settings, (fractions_GradientPointSlice){points, POINTS});
+  EXPECT(made.kind == fractions_DirectorOrBadGradient_ok);
+  fractions_Director *director = &made.ok;
+  EXPECT(is_accepted(fractions_Director_load_rack(director, 1, POINTS, 500)));
+
+  int64_t pumped = 0, next = 1, refusals = 0;
+  for (; next < POINTS; pumped += POLL) {
+    EXPECT(is_accepted(fractions_Director_report_volume(director, pumped)));
+    fractions_Director_report_reading(director, triangles(pumped));
+
+    fractions_Order before = fractions_Director_order(director);
+    fractions_NothingOrRefusal answer = fractions_Director_advance(director, points[next].volume);
+    fractions_Order after = fractions_Director_order(director);
+    EXPECT(after.pump == fractions_Pump_run && after.until == before.until);
+    if (before.is_blend_held) {
+      EXPECT(is_refused(answer, fractions_Refusal_peak_holds_blend) && after.blend == before.blend);
+      refusals++;
+    } else {
+      EXPECT(is_accepted(answer) && after.blend == points[next].blend);
+      next++;
+    }
+  }
+  EXPECT(refusals > 0);
+
+  // The gradient and the pump both go as far as they can.
+  EXPECT(is_accepted(fractions_Director_zero(director)));
+  EXPECT(is_accepted(fractions_Director_advance(director, fractions_max_volume)));
+  EXPECT(is_accepted(fractions_Director_report_volume(director, fractions_max_volume)));
+  EXPECT(fractions_Director_order(director).gradient_volume == fractions_max_volume);
+
+  fractions_Director_finish(director);
+  EXPECT(is_refused(fractions_Director_advance(director, INT64_MIN), fractions_Refusal_after_finish));
+  fractions_drop_Director(director);
+}
+
 int main(void) {
   test_bad_settings();
   test_extreme_reports();
   test_long_run_with_a_polled_pump();
   test_long_run_with_zeros();
   test_long_run_with_choices();
+  test_long_run_with_advances();
 }
