@@ -154,6 +154,7 @@ export fn Director.report_volume(edit self, pumped: Int) fails Refusal {
   claim @collector.rack == old @collector.rack
   claim @keeps_blend_steady(old self)
   claim @keeps_peaks(old self)
+  claim @gradient_volume >= old @gradient_volume
 
   // **Accounting.** The new liquid is added to the outlet that was ordered, and to no other.
   spec order = (old self).order()
@@ -203,6 +204,7 @@ export fn Director.report_reading(edit self, signal: Signal) {
   claim identical(self, Director { ..old self, detector: @detector })
   claim @keeps_blend_steady(old self)
   claim @keeps_peaks(old self)
+  claim @gradient_volume >= old @gradient_volume
 
   // The reading is noted at the pumped volume, and doesn't end the run. Once the run has been
   // ended, or there's a reading at this volume, it changes nothing.
@@ -267,6 +269,7 @@ export fn Director.zero(edit self) fails Refusal {
   claim identical(self, Director { ..old self, detector: @detector })
   claim @keeps_blend_steady(old self)
   claim @keeps_peaks(old self)
+  claim @gradient_volume >= old @gradient_volume
 
   // The baseline is the filtered reading's signal, and an open peak ends at its volume. No other
   // peak changes.
@@ -321,6 +324,7 @@ export fn Director.choose(edit self, mode: Int, peak_size: Int, gap_size: Int) f
   claim identical(self, Director { ..old self, choices: @choices })
   claim @keeps_blend_steady(old self)
   claim @keeps_peaks(old self)
+  claim @gradient_volume >= old @gradient_volume
 
   // All liquid from here on is under a choice with this mode and these sizes.
   spec pumped = old @collector.pumped
@@ -369,10 +373,28 @@ export fn Director.choose(edit self, mode: Int, peak_size: Int, gap_size: Int) f
 // the gradient's own volume, as its points and the order give it, and not in pumped volume. During
 // a peak it's refused if it would change the blend.
 export fn Director.advance(edit self, gradient_volume: Int) fails Refusal {
+  spec before = (old self).order()
+  spec is_open = not old @detector.is_stopped
+  spec is_in_range = before.gradient_volume <= gradient_volume <= max_volume
+  spec breaks_hold = (old @detector).is_in_peak()
+    and Volume.of(gradient_volume) is some(volume)
+    and (old @gradient).blend_at(volume) != before.blend
+  claim succeeds == (is_open and is_in_range and not breaks_hold)
+  claim (fails :after_finish) == not is_open
+  claim (fails :volume_went_back) == (is_open and gradient_volume < before.gradient_volume)
+  claim (fails :volume_too_large) == (is_open and gradient_volume > max_volume)
+  claim (fails :peak_holds_blend) == (is_open and is_in_range and breaks_hold)
   claim if fails { identical(self, old self) }
   claim identical(self, Director { ..old self, gradient_volume: @gradient_volume })
   claim @keeps_blend_steady(old self)
   claim @keeps_peaks(old self)
+  claim @gradient_volume >= old @gradient_volume
+
+  // The next order has the gradient at that volume, with the blend that it has there.
+  claim if succeeds {
+    @order().gradient_volume == gradient_volume
+      and @gradient.passes_through(gradient_volume, @order().blend)
+  }
 
   if @detector.is_stopped { fail :after_finish }
   if gradient_volume < @gradient_volume { fail :volume_went_back }
@@ -392,6 +414,7 @@ export fn Director.load_rack(edit self, id: Int, tube_count: Int, capacity: Int)
   claim @collector.tubes == old @collector.tubes and @collector.waste == old @collector.waste
   claim @keeps_blend_steady(old self)
   claim @keeps_peaks(old self)
+  claim @gradient_volume >= old @gradient_volume
   claim if succeeds {
     @collector.rack is some(rack)
       and rack.id == id
@@ -425,6 +448,7 @@ export fn Director.remove_rack(edit self) {
   claim @collector.tubes == old @collector.tubes and @collector.waste == old @collector.waste
   claim @keeps_blend_steady(old self)
   claim @keeps_peaks(old self)
+  claim @gradient_volume >= old @gradient_volume
 
   @collector.remove_rack()
 }
@@ -435,6 +459,7 @@ export fn Director.finish(edit self) {
   claim identical(self, Director { ..old self, detector: @detector, ending: @ending })
   claim @keeps_blend_steady(old self)
   claim @keeps_peaks(old self)
+  claim @gradient_volume >= old @gradient_volume
 
   // Only the first call counts.
   claim if old @detector.is_stopped {

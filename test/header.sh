@@ -26,3 +26,4 @@ expect_of_every_report() {
 expect_of_every_report 'identical(self, Director { ..old self,'
 expect_of_every_report '@keeps_blend_steady(old self)`'
 expect_of_every_report '@keeps_peaks(old self)`'
+expect_of_every_report '@gradient_volume >= old @gradient_volume`'
