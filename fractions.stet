@@ -732,6 +732,11 @@ spec fn Director.keeps_peaks(self, before: Director) -> Bool {
   are_kept(before.detector.peaks(), @detector.peaks())
 }
 
+// Returns whether two runs are in the same state, apart from how far their gradients have got.
+pub spec fn Director.is_twin_of(self, other: Director) -> Bool {
+  identical(self, Director { ..other, gradient_volume: @gradient_volume })
+}
+
 // The hold follows the detector and not the outlet, since the blend can't affect liquid that has
 // already left the column. Once the detector is stopped, a peak could be passing unseen.
 fn Director.is_blend_held(self) -> Bool { @detector.is_in_peak() or @detector.is_stopped }
