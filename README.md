@@ -4,7 +4,7 @@ volume, the detector's readings and rack changes. The library follows the drifti
 peaks, splits them at valleys, and orders the liquid to waste or to a fresh tube, one tubing volume
 after the detector saw it. It holds the solvent blend during a peak, pauses the pump when the tubes
 run out, and returns a map of tubes to peaks. The operator can also choose to collect everything or
-nothing, and how much goes in each tube.
+nothing, and how much goes in each tube, and can jump ahead in the gradient.
 
 ## Build it and run the demo
     stet release fractions.stet --lib c -o dist/c
@@ -28,8 +28,8 @@ settings and a solvent gradient, and then repeat this:
 
 1. Call `report_volume` with the total that's been pumped. This comes first, since the new liquid is
    booked to the order that was standing.
-2. Report whatever else has happened, with `report_reading`, `zero`, `choose`, `load_rack` or
-   `remove_rack`. To end the run, call `finish`.
+2. Report whatever else has happened, with `report_reading`, `zero`, `choose`, `advance`,
+   `load_rack` or `remove_rack`. To end the run, call `finish`.
 3. Call `order`, and set the outlet and the blend as it says. If its `pump` is `run`, pump up to
    `until` at most. Otherwise stop the pump, until there's a rack or a reading. The run is over when
    it's `finished`.
@@ -138,10 +138,38 @@ step. The map doesn't count that as lost, but it marks the peak `was_ended_by_ze
 then too high until the signal is level again, so a compound that follows closely can be lost too. A
 zero in a dip leaves the baseline too low, and the recovery is collected as a step up.
 
+## When to advance
+    fractions_Director_advance(&director, 9000);
+
+Call `advance` when the wanted compounds are out, to get to the strong solvent that washes the
+column, or when a slow compound hasn't begun to come off. It saves time and solvent, and unlike
+`finish`, it goes on collecting what comes. Compounds that the skipped part would have separated may
+come off together.
+
+The gradient jumps to the volume that's given, with the blend that it has there, and goes on from
+there as the pump runs. That's the gradient's own volume, as in its points and the order's
+`gradient_volume`, and not the pumped volume. Past the last point, the blend is that point's. The
+gradient's volume stops at `max_volume`, and the run goes on. An advance needs no rack and no
+reading, and doesn't end a pause. If your program calls `finish` at the gradient's last point, as
+the demo does, an advance to there ends the run before the column is washed. So put that point as
+far past the start of the wash as the wash should last, and advance to its start.
+
+**A solvent that absorbs shows the jump as a step up,** once the new blend reaches the detector.
+That's collected as a peak, with the blend held, and may take a zero. Compounds that the stronger
+solvent brings off can ride on that step, so only zero once they've passed.
+
+**An advance can't change the blend during a peak,** even one that's only a step or isn't being
+collected. It's refused with `peak_holds_blend`, and isn't remembered, so send it again once the
+order's `is_blend_held` is false. One to a volume where the gradient has the held blend is accepted.
+
+An advance is also refused with `volume_went_back` if it's to less than the gradient's volume, with
+`volume_too_large` if it's to more than `max_volume`, and with `after_finish` once the run has been
+ended. One to the volume that the gradient is already at changes nothing.
+
 ## What's proved
 Here a peak means one that the library has found so far. Where a peak ends by itself, and where in a
 valley it's cut, are only tested. The released header lists each call's claims, and all of them are
-proved.
+proved. Those that compare two runs are in proved.stet.
 
 Liquid is *to be collected* if it passed the detector before `finish`, either under `collect_all`,
 or as part of a peak under `collect_peaks`.
@@ -174,8 +202,9 @@ or as part of a peak under `collect_peaks`.
 - The pump is only paused for tubes while the liquid at the outlet is to be collected and the rack
   has none left, and only paused for a reading when one is due, which is never after `finish`.
 - The ordered blend doesn't change from when a peak is noticed until it's known to have ended.
-- The blend is the gradient's, rounded toward the point before. The gradient moves on by just what's
-  pumped outside holds.
+- The blend is the gradient's, rounded toward the point before. The gradient starts at 0, and apart
+  from advances it moves on by just what's pumped outside holds, until it stops at `max_volume`. It
+  never goes back.
 
 **The peaks and the baseline**
 - A peak that has been found stays found, with the same start, and never changes once it has ended.
@@ -228,6 +257,14 @@ going.
 - Liquid that had passed the detector stays under the choice that it had. No peak or tube changes,
   nor the blend or its hold.
 
+**Advances**
+- An advance is accepted exactly when `finish` hasn't come, it's to between the gradient's volume
+  and `max_volume`, and it wouldn't change the blend while a peak is open. The next order then has
+  that volume, and the gradient's blend there.
+- It changes nothing else, then or later. Given the same other reports, a run with advances refuses
+  the same ones as a run without, and has the same baseline and map, and the same orders but for
+  their `gradient_volume` and `blend`.
+
 **Bad input**
 - A refused report changes nothing, and gives the right reason. No report can make the library
   panic, though it can still run out of memory.
@@ -242,10 +279,11 @@ going.
 - That a run goes on to find the same peaks after a zero as a new run would, and that a zero works on
   a solvent with noise and drift.
 - That the readings in which peaks are found are exactly the spike filter's.
-- That a run with no choice gets the very orders that it did before there were choices. The demo and
-  the worked examples make no choice, and expect what they did then.
+- That a run with no choice or advance gets the very orders that it did before there were either.
+  The demo and the older worked examples make neither, and expect what they did then.
 - Calls from C, including a run of 200 liters and 100,000 peaks with a pump that overruns, one with
-  500,000 zeros, and one with 600,000 choices in the tubing at once.
-- That a report which is added later has the claims that all reports share (test/header.sh).
+  500,000 zeros, one with 600,000 choices in the tubing at once, and one with a million advances.
+- That a report which is added later has the claims that all reports share (test/header.sh). It has
+  to be added to proved.stet's list by hand.
 
 The ranges of the settings and the gradient's points are checked at run time, by `new`.
