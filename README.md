@@ -167,27 +167,33 @@ An advance is also refused with `volume_went_back` if it's to less than the grad
 ended. One to the volume that the gradient is already at changes nothing.
 
 ## What's proved
-Here a peak means one that the library has found so far. Where a peak ends by itself, and where in a
-valley it's cut, are only tested. The released header lists each call's claims, and all of them are
-proved. Those that compare two runs are in proved.stet.
+The released header lists each call's claims, and all of them are proved. Those that compare two
+runs are in proved.stet. The rules below share two limits:
+- **A peak means one that the library has found so far.** That the peaks are the real compounds is
+  only tested, and so is where a peak ends by itself or is cut in a valley. A compound that's missed
+  isn't counted as lost. Until a peak is found, its front can go to waste or share a tube, and the
+  blend can still change.
+- **The library believes your program.** The map is only true of the real tubes if you report the
+  true volumes, and ask for every order and obey it.
 
 Liquid is *to be collected* if it passed the detector before `finish`, either under `collect_all`,
-or as part of a peak under `collect_peaks`.
+or as part of a peak under `collect_peaks`. A *filtered reading* is one that has come out of the
+spike filter.
 
 **The liquid and the tubes**
 - Each pumped microliter is booked to exactly one tube or to the waste, as was ordered.
 - No tube overflows, as long as the pump never passes `until` by more than `overrun_volume`.
 - While the pump is told to run, a microliter is ordered into a tube exactly when it's to be
-  collected, one tubing volume after it passed the detector. So such liquid with no tube to go to
-  stops the pump, and a peak is only ordered to waste where it came under `collect_none`.
-- When the pump is told to run into a tube, that tube is in the rack. All that it holds and is
-  ordered is of one choice, and of one peak or one gap, and is no more than the size for that
-  liquid. A tube that the outlet has left for other liquid is never filled again.
-- Such liquid stays in its tube until that has its size, or only `overrun_volume` of room is left,
-  or the rack is taken away.
+  collected, one tubing volume after it passed the detector. If there's no tube for it, the pump is
+  paused.
+- The pump is only told to run into a tube that's in the rack. It's never told to mix two peaks,
+  gaps or choices there, or to fill it past the chosen size. An overrun can still do either.
+- A tube goes on being filled until its peak, gap or choice ends, it has the chosen size, only
+  `overrun_volume` of room is left, or the rack is taken away. Once liquid has gone elsewhere, that
+  tube is never filled again.
 - During a pause for tubes, the outlet stays over the tube that's in use unless that's brimming, to
-  catch what the pump coasts. In any other pause it's over a tube exactly when the liquid at the
-  outlet is to be collected.
+  catch what the pump coasts, even if that's of the next peak. In any other pause it's over a tube
+  exactly when the liquid at the outlet is to be collected.
 - A rack's tubes are used in order, and `tubes_left` is the number that have had no liquid.
 - A rack is accepted exactly when it has a tube, its tubes hold more than `overrun_volume` and at
   most `max_volume`, and it still has every tube that was filled under its id, at the same size.
@@ -202,31 +208,36 @@ or as part of a peak under `collect_peaks`.
 - The pump is only paused for tubes while the liquid at the outlet is to be collected and the rack
   has none left, and only paused for a reading when one is due, which is never after `finish`.
 - The ordered blend doesn't change from when a peak is noticed until it's known to have ended.
-- The blend is the gradient's, rounded toward the point before. The gradient starts at 0, and apart
-  from advances it moves on by just what's pumped outside holds, until it stops at `max_volume`. It
-  never goes back.
+- The blend is the gradient's, rounded toward the point before.
+- The gradient starts at 0, never goes back, and stops at `max_volume`. Apart from advances, it
+  moves on by just what's pumped while the blend isn't held.
 
-**The peaks and the baseline**
+**The peaks**
 - A peak that has been found stays found, with the same start, and never changes once it has ended.
   An open one can't end before its top so far, but what came after that may turn out to be solvent
   or the next peak. `finish` ends it at the pumped volume.
 - The spike filter gives the median of `2 * spike_width + 1` readings, at the middle one's volume.
-  If all of those are above the baseline by more than the threshold, a peak is open.
+  That doesn't prove that bubbles are harmless. Two that are close together can still split a
+  compound into two peaks, as [REVIEWS.md](REVIEWS.md) shows.
+- A reading leaves a peak open if it and the `2 * spike_width` before it are all above the baseline
+  by more than the threshold.
+- A peak is only noticed at a filtered reading that's above the baseline by more than the threshold.
+  It starts from the reading before, or if it `overlaps_previous`, where the peak before it ends.
+- An open peak's `top` is the highest filtered reading since it was noticed. The peak is split
+  exactly when the filtered signal has fallen from there by `valley_depth`, has risen as far again,
+  and is above the baseline by more than the threshold.
 
-- A peak only starts at a filtered reading that's above the baseline by more than the threshold. It
-  starts from the reading before, or if it `overlaps_previous`, where the open peak then ends.
-- An open peak's `top` is the highest filtered reading since it was noticed. It's split exactly when
-  the signal has fallen from there by `valley_depth`, and then risen as far, to above the threshold.
+**How one filtered reading moves the baseline**
 
-The rest are each about how one filtered reading moves the baseline, and may be out by 1 for
-rounding. They take these as given, which are only tested: that nothing else but a zero moves the
-baseline or ends a dip, the volume since the reading before, whether a peak is open, whether the
-signal has been level for `settle_volume`, and where the solvent was last seen and which way it was
-going.
+These rules are proved for a single reading, give or take 1 for rounding, and not for a whole run.
+They rely on facts that are only tested: the volume since the reading before, whether a peak is
+open, whether the signal has been level for `settle_volume`, where the solvent was last seen and
+which way it was going, and that nothing else but a zero moves the baseline or ends a dip.
 - Away from peaks and dips, the baseline keeps up with any change that drift could explain.
-- A reading never takes the baseline higher than drift could have since the reading before, or since
-  the solvent was last seen. Unless the signal is level, the same goes for lower.
-- Between peaks, a level signal lowers it no faster than drift, or else no further than where that
+- The baseline never rises further than drift could explain, counting from the reading before or
+  from where the solvent was last seen, whichever allows more. Unless the signal is level, it never
+  falls further than that either.
+- Between peaks, a level signal can take it down faster than drift, but only to where the level
   stretch began, less what a falling solvent could have lost since.
 - Unless the signal is level, a reading is taken for a dip if it's below both the baseline and the
   solvent's last level by more than drift and half the threshold. If the solvent wasn't falling,
@@ -244,9 +255,9 @@ going.
   it doesn't count as a reading.
 - It leaves the baseline, and all that's remembered of dips, drift and valleys, as if that reading had
   been the first. A second zero with no new filtered reading changes nothing.
-- Whatever came before, no peak starts and the blend isn't held until `finish`, for as long as every
-  reading after the zeroed one is exactly at its level. So that solvent is never ordered to a tube
-  while the pump runs, except under `collect_all`.
+- Whatever came before, readings that all stay exactly at the zeroed level start no peak and don't
+  hold the blend. So the pump is never told to run that solvent into a tube, except under
+  `collect_all`.
 
 **Choices**
 - A choice is accepted exactly when its mode and both sizes are in range and `finish` hasn't come.
@@ -268,7 +279,10 @@ going.
 **Bad input**
 - A refused report changes nothing, and gives the right reason. No report can make the library
   panic, though it can still run out of memory.
-- `new` accepts a gradient exactly when it has points and they're in order.
+- A pumped volume is refused exactly when it goes back or is over `max_volume`. So one that's too
+  high by mistake is accepted, and the true ones after it are refused for going back.
+- Given settings and points that are in range, `new` accepts a gradient exactly when it has points
+  and they're in order.
 
 ## What's only tested
 - That the peaks are the real compounds, and so that over a whole run a dip sends no solvent to a
