@@ -70,3 +70,82 @@ Each of these looks deliberate, or has a warning in README.md or NOTES.md, but c
    5 µL that the pump coasts. The map shows that.
 8. **Skipping `order` gives a wrong map, with no refusal.** Volumes and readings of 0 0 50 100 50
    and ten of 0, reported in a batch, booked 40 µL to a tube that the caller was never told of.
+
+## 2027-01-09, at 493b5c9
+I looked where the review above didn't, again through the released C library:
+- Some 280,000 made-up chromatograms with no dip or bubble, and 125,000 short series. They had up to
+  ten compounds, small ones close beside large ones, pump pulsation, and solvents that wander, turn
+  or follow the ordered blend. No peak stayed open for good.
+- 200,000 runs against a model of the real tubes, with a pump that overruns and coasts, racks that
+  are swapped and brought back, choices, zeros and advances, in four threads at once. No tube
+  overflowed, and the map's volumes always matched. Valgrind found nothing in 1,000 of them.
+- The header in C99 and C++, a failed `new` beside a live run, and 100,000 racks, which took 6 s.
+
+I found two bugs. Both need a narrow range of inputs, and neither upsets the count of microliters.
+The settings are as in the review above, unless a case says otherwise.
+
+### Bug: two compounds with a deep valley between them go into one tube, as one peak
+**Input.** The demo's settings with a threshold of 100, so the valley depth is 60. Tubes hold 1,500
+µL. The solvent is 0, with no noise. Readings are 25 µL apart, rounded down, of two bell curves with
+a standard deviation of 300. One is 140 high at 4,000 µL, and the other 2,000 high at 5,400. The
+signal rises to 140, falls to 57, and rises to 2,000.
+
+**Right answer.** Two peaks in different tubes, split near 4,490. Both tops are over the threshold,
+and the valley is over 80 deep on both sides. The header says that "two peaks are split where the
+signal falls by this much and then rises by this much", and SPEC.md asks for splitting at valleys.
+With the second compound at 5,450 there are two peaks.
+
+**What it did.** The map has one peak, from 3,825 to 6,225. Tube 1-1 gets 72% of the small compound
+and 34% of the large one, and is listed as having a single peak. The small compound was found and
+collected, and then it's gone from the map. So the chemist takes a mixed tube for a pure one.
+
+A short case has a valley depth of 6 and a drift of 100. These readings give one peak, from 10 to
+100, and all of it goes into tube 1-1. With 14 in place of the 13, they're split at 40.
+
+    0 0 12 7 1 9 13 100 500 100 0 0 0 0 0 0 0 0 0 0 0 0
+
+I only saw it where the first compound is less than twice the threshold, and `valley_depth` is under
+`threshold`. README.md's advice on those two leads to just such settings. I didn't see it with the
+demo's own.
+
+### Bug: a signal can be level for nearly twice `settle_volume` and not count as level
+**Input.** A settling volume of 100. There are twelve readings of 0, and then:
+- For a step down, one of -494, nine of -499, ten of -500, -450 -300 -450, and then -500.
+- For a peak's end, 15 and 6, nine of 1, ten of 0, 100 500 100, and then 0. Tubes hold 1,000 µL.
+
+**Right answer.** In both, the signal moves by just 1 in 180 µL, which is a level stretch by rule 8.
+NOTES.md says that a step down "is followed as soon as it's level", so the compound of 200 on it is
+a peak from 310 to 350, as it is with -490 in place of the -494. The header says that a peak "ends
+once the signal has been level near the baseline for this many microliters", so the second input has
+two peaks, as it does with 7 in place of the 6.
+
+**What it did.** After the step there's no peak. The compound, 20 times the threshold, all goes to
+waste and isn't in the map. Unlike in the second gap of the review above, the step had been level
+for long enough. The second input gives one peak, from 110 to 360, with both compounds in tube 1-1.
+
+With the usual settling volume of 20, `0 0 0 -494 -499 -500 -500 -450 -300 -450`, and then -500,
+loses its compound in the same way.
+
+### For the owner to decide
+1. **A run that starts in a compound can lose the ones after it too.** NOTES.md says that the first
+   readings are taken to be solvent, but README.md doesn't. Readings of 900 700 500 300 200 400 600
+   400 200 100 300 500 300 100, and then 0, give no peak and no tube. With 0 0 in front there are
+   three peaks. A program that's restarted in the middle of a column would meet this.
+2. **A zero while the pump stands still is accepted, but takes an old reading.** Only the first
+   reading at a volume counts. After 0 0 0, the pump stands and the detector moves to 60, as a lamp
+   that's warming up might. After fifty readings of 60, a zero leaves the baseline at 0, and by 1 mL
+   ten tubes have had solvent, with the blend held. README.md says to "let the signal stand" before
+   a zero, and doesn't say that the pump has to run.
+3. **The demo's control loop hangs on a pump that overruns.** README.md calls it the program to
+   start from, and a lab is to replace only its hardware. But it only reads the detector at exact
+   multiples of 25 µL, and does nothing on `pause_for_reading`. In a copy whose pump goes 1 µL too
+   far, of the 50 that its settings allow, it spins and prints nothing.
+4. **A compound's foot can be mapped as a peak of its own.** This follows from two rules in NOTES.md,
+   that the baseline is lifted and that a low, flat peak ends early. It was rare, at one in 12,000
+   long runs. Take a valley depth of 10, a drift of 100 and a settling volume of 100. The readings
+   rise from 0 to 100 by ones, and fifty are 5100. Next come 110 109 109 109 105 107 112 112 115 121
+   121 127 200 600 200, and then 100. There are three peaks for two compounds, and 1,600 to 1,620
+   goes to waste while the signal is rising. If the solvent was at 100 all along, there are two.
+5. **An order doesn't run out at a step in the gradient.** So the step can be as late as
+   `max_unread_volume` for a caller that pumps up to `until`. With that at 1,000, a wash at 90% from
+   100 to 900 µL was never ordered at all.
