@@ -1,13 +1,5 @@
 # Notes
 
-## Open questions
-- **What should an advance do during a peak?** Its ticket has the blend jump at once, and makes no
-  exception for a peak, but rule 5 says that the blend doesn't change during one. Rule 5 is kept, so
-  an advance that would change the blend while a peak is open is refused with `peak_holds_blend`.
-  The operator sends it again once the peak has ended or been zeroed. So an advance can bring a slow
-  compound out sooner, but can't hurry one that's already coming off. The other ways are to remember
-  the advance until the peak ends, or to make it an exception to rule 5.
-
 ## Rules that must always hold
 1. Every microliter that I pump is in exactly one tube or in the waste, and it's the one that was
    ordered. It's my program's duty to ask for each order.
@@ -17,7 +9,7 @@
    has been found is never ordered to waste, except for what passed the detector under none.
 4. Two peaks that have been told apart are never ordered into the same tube, and a used tube is
    never handed out as a fresh one.
-5. The solvent blend doesn't change during a peak.
+5. The solvent blend doesn't change during a peak, even for an advance.
 6. The map tells me which peaks are really in each tube.
 7. A bad report is refused and changes nothing. It never costs me the run.
 8. After a brief dip, solvent that's back at its old level is a gap, which goes to waste unless I
@@ -42,7 +34,8 @@
     while the pump is told to run, whatever the detector reads.
 13. A choice never redirects liquid that had already passed the detector.
 14. A run with no choice gets the same orders, tubes and peaks as it did before there were choices,
-    apart from what rule 16 lets an advance change.
+    apart from what rule 16 lets an advance change. This gives way to the fixes for faults, which
+    may move where peaks start and end.
 15. The gradient's volume never goes back.
 16. An advance changes nothing but the gradient's volume and the blend. Given the same readings and
     other reports, a run has the same outlets, pauses, baseline and map as it would without it.
