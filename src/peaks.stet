@@ -199,6 +199,16 @@ pub fn PeakFinder.push(edit self, reading: Reading) {
 
   claim if @peaks.size > count { @valley is none }
 
+  // **No valley is lost.** It's remembered for as long as its peak is open, whatever the signal
+  // does, and the next peak starts in the middle of its floor.
+  claim if old @valley is some(valley) and @is_in_peak() {
+    if @peaks.size == count {
+      @valley is some(now) and now.signal <= valley.signal
+    } else {
+      @peaks[count].start == (valley.from + valley.to) / 2
+    }
+  }
+
   previous = @latest.volume
   @latest = reading
   settled_from = @track_level(reading)

@@ -96,6 +96,34 @@ test "a peak of any height is split from its neighbors, however many there are" 
   for index, peak in peaks { expect peak.start == 20 * index }
 }
 
+type Change = Int where -8 <= it <= 8
+type Depth = Int where 1 <= it <= 25
+
+// The signal wanders about the threshold, and then a large compound comes.
+test "no peak has a deep valley in it, with a compound on both sides" (
+  changes: List<Change>,
+  valley_depth: Depth,
+) {
+  max_drift = each(0, 100, 300)
+  settings = Detection { ..detection, valley_depth, max_drift, settle_volume: each(20, 200) }
+  var signals: List<Int> = [14]
+  for change in changes { signals.push(signals[signals.size - 1] + change) }
+
+  var finder = finder_after([0], settings), in_peak = List<Int>()
+  for signal in signals + [500] {
+    count = finder.peaks.size
+    finder.push(Reading { volume: finder.latest.volume + 10, signal: i32(signal) })
+    if finder.peaks.size > count { in_peak.clear() }
+    if finder.baseline.height_of(i32(signal)) > settings.threshold {
+      for index, low in in_peak {
+        expect in_peak[..index].all(high => min(high, signal) - low < valley_depth)
+      }
+    }
+
+    in_peak.push(signal)
+  }
+}
+
 // Zeroes at the last of the signals `before`, and goes on reading.
 fn zeroed_between(before: [Int], after: [Int], settings: Detection = detection) -> PeakFinder {
   var finder = finder_after(before, settings)
