@@ -223,9 +223,10 @@ spike filter.
   by more than the threshold.
 - A peak is only noticed at a filtered reading that's above the baseline by more than the threshold.
   It starts from the reading before, or if it `overlaps_previous`, where the peak before it ends.
-- An open peak's `top` is the highest filtered reading since it was noticed. The peak is split
-  exactly when the filtered signal has fallen from there by `valley_depth`, has risen as far again,
-  and is above the baseline by more than the threshold.
+- An open peak's `top` is the highest filtered reading from when it was noticed until the filtered
+  signal has fallen from there by `valley_depth`. That valley is remembered for as long as the peak
+  is open. The peak is split exactly when the signal has risen as far again, however slowly, and is
+  above the baseline by more than the threshold.
 
 **How one filtered reading moves the baseline**
 

@@ -23,7 +23,8 @@ pub data Detection {
 pub data Peak {
   start: Volume,
   end: Volume?,
-  // Its highest reading, once spikes are removed. The baseline hasn't been taken off.
+  // Its highest reading before any valley, once spikes are removed. The baseline hasn't been taken
+  // off.
   top: Reading,
   // It was split from the peak before at a valley, so the compounds may be mixed near its start.
   overlaps_previous: Bool = false,
@@ -171,10 +172,11 @@ pub fn PeakFinder.push(edit self, reading: Reading) {
       }
   }
 
-  // An open peak's top is its highest reading.
+  // An open peak's top is its highest reading before any valley.
   claim if @is_in_peak() and @peaks.size == count {
     top = (old @peaks)[count - 1].top
-    @peaks[count - 1].top == if reading.signal > top.signal { reading } else { top }
+    @peaks[count - 1].top
+      == if old @valley is none and reading.signal > top.signal { reading } else { top }
   }
 
   // **Valleys.** Once an open peak has fallen by `valley_depth`, its lowest signal since the top is
@@ -183,11 +185,7 @@ pub fn PeakFinder.push(edit self, reading: Reading) {
     top = @peaks[count - 1].top
     lowest = min(reading.signal, (old @valley)?.signal else reading.signal)
     @valley?.signal
-      == if top != reading and Int(top.signal) - lowest >= @detection.valley_depth {
-        some(lowest)
-      } else {
-        none
-      }
+      == if Int(top.signal) - lowest >= @detection.valley_depth { some(lowest) } else { none }
   }
 
   claim if (old self).is_in_peak() {
@@ -280,11 +278,12 @@ fn PeakFinder.follow_peak(edit self, reading: Reading) {
 
   last = @peaks.size - 1
   fall = Int(@peaks[last].top.signal) - reading.signal
-  if fall < 0 {
-    @peaks[last].top = reading
-    @valley = none
-  } else if @valley is some(valley) and reading.signal >= valley.signal {
+  if @valley is some(valley) and reading.signal >= valley.signal {
+    // Even a reading above the top isn't a new top, but the foot of a compound that has yet to
+    // stand out from the baseline.
     if reading.signal == valley.signal { @valley = Valley { ..valley, to: reading.volume } }
+  } else if fall < 0 {
+    @peaks[last].top = reading
   } else if fall >= @detection.valley_depth {
     @valley = Valley { signal: reading.signal, from: reading.volume, to: reading.volume }
   }

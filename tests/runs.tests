@@ -59,7 +59,9 @@ pub fn Run.new(setup: Setup, signals: [Int]) -> Run {
   wait = settings.detection.settle_volume + settings.plumbing.tubing_volume
   while pumped <= interval * (signals.size + settings.spike_width) + wait {
     index = pumped / interval
-    if pumped % interval == 0 { director.report_reading(i32(signals[min(index, signals.size - 1)])) }
+    if pumped % interval == 0 {
+      director.report_reading(i32(signals[min(index, signals.size - 1)]))
+    }
 
     order = director.order()
     expect order.pump == :run
