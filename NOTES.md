@@ -39,14 +39,17 @@
 15. The gradient's volume never goes back.
 16. An advance changes nothing but the gradient's volume and the blend. Given the same readings and
     other reports, a run has the same outlets, pauses, baseline and map as it would without it.
+17. Whether a stretch counts as level doesn't depend on where it happens to start. A signal that has
+    been level for `settle_volume` counts as level, whatever reading came just before.
 
 ## Other rules
 - Where these notes say that a peak is collected or that solvent goes to waste, that's under peaks.
 - A run starts at a pumped volume of 0 with no rack, and the pump waits for the first reading. What
   was in the tubing goes to waste. The first readings are taken to be solvent, and set the baseline.
 - Only the first reading at each pumped volume counts.
-- A peak starts at the last reading under the threshold, and ends where the signal leveled off. A
-  valley with a flat floor is cut in the middle. A shoulder isn't a peak of its own.
+- A peak starts at the last reading under the threshold. It ends where the first level
+  `settle_volume` that finishes near the baseline began, but not before its top. A valley with a
+  flat floor is cut in the middle. A shoulder isn't a peak of its own.
 - If the baseline steps up, the step is collected as a peak until drift could explain it or there's a
   zero, so that a saturated detector's flat top isn't thrown away. For the same reason, a low, flat
   peak ends early once drift could explain it. A step down is followed as soon as it's level.

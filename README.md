@@ -16,10 +16,10 @@ nothing, and how much goes in each tube, and can jump ahead in the gradient.
 start from. [Its output](hosts/c/demo.txt) lists each switch, and ends with the map:
 
     Tube 2-1: 1450 uL, peak 3
-    Tube 2-2:  575 uL, peak 3
+    Tube 2-2:  550 uL, peak 3
     Peak 1: 1725 uL collected, 0 lost
     Peak 2: 2175 uL collected, 0 lost
-    Peak 3: 2025 uL collected, 0 lost, overlaps the one before
+    Peak 3: 2000 uL collected, 0 lost, overlaps the one before
 
 ## Calling it
 dist/c/fractions.h documents every call and field. The calls' names begin with
@@ -45,7 +45,7 @@ aborts `new`, so call it as the demo does, by `fractions_try_Director_new`.
 |-|-|
 | `tubing_volume` | The volume between the detector and the outlet. |
 | `overrun_volume` | The most that the pump can run past `until`, counting polling and coasting. |
-| `threshold` | The height that starts a peak. Make it at least twice the noise, from lowest to highest. |
+| `threshold` | The height that starts a peak. Make it at least twice the noise, from lowest to highest, or the signal may never count as level, and peaks won't end. |
 | `valley_depth` | The fall and rise that split two peaks. Make it more than the noise. |
 | `max_drift` | The most that the baseline moves in a milliliter. Anything slower is taken for drift, so keep it tight, but above the real drift. A step up is only worn away by the difference. |
 | `settle_volume` | How long the signal stays level before a peak is over. About a quarter of a peak's width. |
@@ -60,10 +60,14 @@ fit as well. A switch that's decided too late is made at once, and the map shows
 mixed tube. The switch back to waste is late by as much as `settle_volume` and `spike_width`
 readings exceed the tubing, so a peak's last tubes may hold only solvent.
 
+The signal is level when no two filtered readings of the last `settle_volume` differ by more than
+half the threshold and `max_drift` allow. What came before them makes no difference.
+
 A tail is cut where noise and drift could explain its fall, so the last few percent of a low, long
 one go to waste, and the map doesn't count them as lost. **So can all of a small compound on that
-tail,** if it only makes the tail level, at a height that drift under the peak could explain.
-Compounds that saturate the detector are only split if the valley between them is on its scale.
+tail,** if it only makes the tail level, at a height that drift under the peak could explain. A
+compound that's barely over the threshold can be cut as early as its top. Compounds that saturate
+the detector are only split if the valley between them is on its scale.
 
 A dip below the baseline, such as a solvent front's or a long bubble's, lowers the baseline by no
 more than drift could, and the recovery from it isn't a peak, with two exceptions. A shallow dip at
@@ -75,8 +79,8 @@ A long bubble in the middle of a peak splits it, as a valley does. **A dip that 
 `settle_volume` can't be told from a step down.** The baseline follows it, and the recovery is then
 a step up, which is collected with the blend held until drift could explain it. With a `max_drift`
 of 0, that's never, and it takes a zero. So make `settle_volume` longer than the flat bottom of any
-dip. Level means within half the threshold and `max_drift`, so a dip that's shallow enough for those
-to explain can pass for a step too, however short it is.
+dip. A dip that's shallow enough for half the threshold and `max_drift` to explain can pass for a
+step too, however short it is.
 
 **Right after a long peak, a dip can hide a small compound,** if the solvent's drift under that peak
 could explain its height. It then goes with the end of that peak, and isn't given one of its own.
@@ -290,12 +294,13 @@ which way it was going, and that nothing else but a zero moves the baseline or e
   tube and costs no compound, within the limits above. The tests use worked examples, and made-up
   chromatograms with noise, drift, bubbles, dips, tailing peaks, a saturated detector, and a solvent
   that follows the blend. None is from a real instrument.
+- That the signal counts as level exactly when it has been, which is compared with a slow model.
 - That a peak ever ends by itself, and that the baseline catches up after a dip.
 - That a run goes on to find the same peaks after a zero as a new run would, and that a zero works on
   a solvent with noise and drift.
 - That the readings in which peaks are found are exactly the spike filter's.
-- That a run with no choice or advance gets the very orders that it did before there were either.
-  The demo and the older worked examples make neither, and expect what they did then.
+- That choices and advances make no difference to a run that has none. The demo and the older worked
+  examples make neither.
 - Calls from C, including a run of 200 liters and 100,000 peaks with a pump that overruns, one with
   500,000 zeros, one with 600,000 choices in the tubing at once, and one with a million advances.
 - That a report which is added later has the claims that all reports share (test/header.sh). It has

@@ -7,7 +7,7 @@ pub type Drift = Int where 0 <= it <= 1 << 32
 
 // A level is kept in thousandths of a signal unit. So a drift for each milliliter is also the
 // level's change for each microliter, and nothing is rounded away between close readings.
-const parts_per_unit = 1000
+pub const parts_per_unit = 1000
 
 type Level = Int where -(1 << 31) * parts_per_unit <= it <= ((1 << 31) - 1) * parts_per_unit
 

@@ -1,7 +1,8 @@
 // Finds the peaks in a series of readings. Every volume here is as the detector sees it, before
 // the tubing's delay.
 
-import ./baseline { Baseline, Drift, is_level }
+import ./baseline { Baseline, Drift }
+import ./level { LevelStretch }
 import ./solvent { Sample, Solvent }
 import ./units { Height, PositiveVolume, Reading, Signal, Span, Volume }
 
@@ -87,8 +88,7 @@ pub type PeakFinder {
   solvent: Solvent,
   // The latest reading. `cut_off` stretches it to where the run ended.
   pub readonly latest: Reading,
-  // The first reading of the stretch that has been level so far.
-  level_from: Reading,
+  level: LevelStretch,
   pub readonly peaks: List<Peak> = [],
   // This is set once the open peak has fallen far enough for a valley.
   valley: Valley? = none,
@@ -96,7 +96,6 @@ pub type PeakFinder {
   claim are_in_order(@peaks)
   claim @solvent.detection == @detection
   claim @solvent.last_seen.volume <= @latest.volume and @solvent.last_level.volume <= @latest.volume
-  claim @level_from.volume <= @latest.volume
   claim every peak in @peaks { peak.start < peak.top.volume <= @latest.volume }
   claim every peak in @peaks {
     if peak.end is some(end) { peak.top.volume <= end <= @latest.volume }
@@ -116,7 +115,7 @@ pub type PeakFinder {
 pub fn PeakFinder.new(detection: Detection, first: Reading) -> PeakFinder {
   baseline = Baseline.at(first.signal)
   solvent = Solvent.new(detection, first)
-  PeakFinder { detection, baseline, solvent, latest: first, level_from: first }
+  PeakFinder { detection, baseline, solvent, latest: first, level: LevelStretch.new(first) }
 }
 
 pub fn PeakFinder.is_in_peak(self) -> Bool { @peaks.last() is some(peak) and peak.end is none }
@@ -127,7 +126,7 @@ pub spec fn PeakFinder.is_zeroed(self) -> Bool {
   not @is_in_peak()
     and @baseline == fresh.baseline
     and @solvent == fresh.solvent
-    and @level_from == fresh.level_from
+    and identical(@level, fresh.level)
     and @valley == fresh.valley
 }
 
@@ -136,7 +135,7 @@ pub spec fn PeakFinder.rests_at(self, signal: Signal) -> Bool {
   not @is_in_peak()
     and @baseline == Baseline.at(signal)
     and @solvent.rests_at(signal)
-    and @level_from.signal == signal
+    and @level.rests_at(signal)
 }
 
 pub fn PeakFinder.push(edit self, reading: Reading) {
@@ -209,7 +208,7 @@ pub fn PeakFinder.push(edit self, reading: Reading) {
 
   previous = @latest.volume
   @latest = reading
-  settled_from = @track_level(reading)
+  settled_from = @level.push(reading, @detection)
   distance = reading.volume - previous
   sample = Sample { reading, distance, settled_from, is_in_peak: @is_in_peak() }
   @solvent.move_baseline(edit @baseline, sample)
@@ -251,18 +250,6 @@ pub fn PeakFinder.zero(edit self) {
 
 // The most that the signal may wander while it counts as level.
 pub fn Detection.noise(self) -> Int { @threshold / 2 }
-
-// Each time that the signal has been level for the settling volume, returns where that began.
-fn PeakFinder.track_level(edit self, reading: Reading) -> Reading? {
-  proved require reading.volume == @latest.volume
-
-  first = @level_from
-  is_still_level = is_level(first, reading, @detection.noise(), @detection.max_drift)
-  if is_still_level and reading.volume - first.volume < @detection.settle_volume { return none }
-
-  @level_from = reading
-  if is_still_level { first } else { none }
-}
 
 // Returns the middle of the valley's floor, if this reading shows that another peak follows it.
 fn PeakFinder.valley_before(self, reading: Reading) -> Volume? {

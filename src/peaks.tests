@@ -44,7 +44,7 @@ test "drift alone isn't a peak, and a peak is found on top of it" {
 // A rising baseline under a falling tail would give the same signal as this.
 test "a low plateau ends once drift in either direction could explain it" {
   signals = List.filled_by(100, index => if 10 <= index < 50 { 60 - index } else { -index })
-  expect spans(signals, Detection { ..detection, max_drift: 100 }) == [(90, 360)]
+  expect spans(signals, Detection { ..detection, max_drift: 100 }) == [(90, 350)]
 }
 
 test "a baseline that steps up is collected until drift could explain it" {

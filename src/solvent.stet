@@ -19,6 +19,8 @@ pub type Solvent {
   pub readonly is_in_dip: Bool = false,
   // The latest reading of a recovery from a dip.
   back_up_at: Volume? = none,
+  // Where the baseline was last lifted toward a level signal.
+  lifted_at: Volume? = none,
 }
   claim -@detection.max_drift <= @trend <= @detection.max_drift
 
@@ -165,7 +167,7 @@ pub fn Solvent.move_baseline(edit self, edit baseline: Baseline, sample: Sample)
   if settled_from is some(first) {
     // A stretch that falls may be a tail, and a baseline within the noise holds no peak open.
     if reading.signal >= first.signal and baseline.height_of(reading.signal) > @detection.noise() {
-      @regain(edit baseline, reading, reading.volume - first.volume)
+      @regain(edit baseline, first, reading)
     }
 
     has_stepped_down = max(first.signal, reading.signal) < lowest
@@ -251,11 +253,15 @@ fn Solvent.bridge_dip(
   if has_settled or is_compound { @is_in_dip = false }
 }
 
-// Lifts the baseline toward a signal that has been level for `distance`. A dip can leave it too
-// low, and creeping alone would never catch a solvent that rises at the full drift. A small
-// compound's top is level too, but not for long, so each lift is small.
-fn Solvent.regain(self, edit baseline: Baseline, reading: Reading, distance: Volume) {
+// Lifts the baseline toward a signal that has been level since `first`. A dip can leave it too low,
+// and creeping alone would never catch a solvent that rises at the full drift. A small compound's
+// top is level too, but not for long, so each lift is small, and takes a stretch of its own.
+fn Solvent.regain(edit self, edit baseline: Baseline, first: Reading, reading: Reading) {
   proved require reading.volume >= @last_seen.volume and reading.volume >= @last_level.volume
+  proved require reading.volume >= first.volume
+
+  if @lifted_at is some(at) and first.volume < at { return }
+  @lifted_at = reading.volume
 
   // The dip may have passed for a tail, with the solvent just where it was expected.
   Reading { volume, signal } = reading
@@ -264,7 +270,7 @@ fn Solvent.regain(self, edit baseline: Baseline, reading: Reading, distance: Vol
 
   // Or the solvent may have risen more than expected. Only a real dip is worth that risk.
   if @back_up_at is some(up) and up > @last_level.volume {
-    crept = after_drift(baseline.signal(), @detection.max_drift, distance)
+    crept = after_drift(baseline.signal(), @detection.max_drift, volume - first.volume)
     baseline.raise_to(min(crept, min(signal, @highest_at(volume))))
   }
 }

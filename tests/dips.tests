@@ -191,7 +191,7 @@ test "a compound right out of a second dip is caught from its first reading" {
 }
 
 test "tailing peaks on a drifting solvent, with no dip, end where their tails level off" {
-  (drift, ends) = each((1, [540, 760, 1330]), (0, [470, 690, 1260]), (-1, [500, 720, 1290]))
+  (drift, ends) = each((1, [540, 760, 1330]), (0, [470, 690, 1250]), (-1, [490, 710, 1280]))
   var signals = List.filled_by(200, at => drift * at)
   for (start, height) in [(10, 4000), (60, 90), (100, 900)] {
     var rest = height

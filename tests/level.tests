@@ -22,7 +22,7 @@ test "and so it is with a short settling volume" {
 test "a peak ends though its last reading was nearly as low as the solvent" {
   gap = List.filled(9, 1) + List.filled(10, 0)
   run = Run(settling_in(100), List.filled(12, 0) + [15, 6] + gap + [100, 500, 100, 0])
-  expect run.peaks() == [(110, 140), (320, 360)] and run.tubes() == [(145, 175), (355, 395)]
+  expect run.peaks() == [(110, 140), (320, 360)] and run.tubes() == [(145, 240), (355, 460)]
 }
 
 // How far a reading is above the floor of a level stretch, which is at most half the threshold.

@@ -23,7 +23,7 @@ test "a small bell and a large one after it get tubes of their own" {
   setup.settings.detection.settle_volume = settle_volume
 
   run = Run(setup, bells([(4000, 140), (5400, 2000)]))
-  expect run.peaks() is [(3825, some(4000..=4487)), (4487..=5000, some(_))]
+  expect run.peaks() is [(3825, some(3975..=4487)), (4487..=5000, some(_))]
   if settle_volume == 1500 { expect run.peaks() is [(_, some(4487)), (4487, _)] }
   expect run.director.map().tubes.all(mapped => mapped.shares.size <= 1)
 }

@@ -9,16 +9,16 @@
  12525 uL  paused for a new rack
  12525 uL  to tube 2-1
  13975 uL  to tube 2-2
- 14400 uL  blend rises from 40.40%
- 14550 uL  to waste
+ 14375 uL  blend rises from 40.40%
+ 14525 uL  to waste
 
-Pumped 18675 uL, of which 12750 went to waste.
+Pumped 18650 uL, of which 12750 went to waste.
 Tube 1-1: 1450 uL, peak 1
 Tube 1-2:  275 uL, peak 1
 Tube 1-3: 1450 uL, peak 2
 Tube 1-4:  725 uL, peak 2
 Tube 2-1: 1450 uL, peak 3
-Tube 2-2:  575 uL, peak 3
+Tube 2-2:  550 uL, peak 3
 Peak 1: 1725 uL collected, 0 lost
 Peak 2: 2175 uL collected, 0 lost
-Peak 3: 2025 uL collected, 0 lost, overlaps the one before
+Peak 3: 2000 uL collected, 0 lost, overlaps the one before
