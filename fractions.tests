@@ -139,3 +139,33 @@ test "a bad report is refused" {
   expect director.load_rack(2, 9, Int.max_value()) fails :volume_too_large
   expect director.load_rack(1, 1, 100) fails :rack_differs
 }
+
+// After these, 60 µL have been pumped, and the order runs until 70.
+fn in_a_peak() -> Director {
+  var director = with_rack(99, 100)
+  for index, signal in [0, 0, 50, 100, 50, 0, 0] {
+    if index == 5 { director.report_volume(45) }
+    director.report_volume(10 * index)
+    director.report_reading(i32(signal))
+  }
+
+  director
+}
+
+test "a wild volume is refused, and the run goes on from the next true one" {
+  var director = in_a_peak()
+  before = (director.order(), director.map())
+  expect director.order().until == 70
+  expect director.report_volume(each(4_294_967_295, 1_000_076)) fails :volume_too_large
+  expect (director.order(), director.map()) == before
+
+  director.report_volume(70)
+  expect director.filled() == [(tube(1, 1), 45, 70)]
+}
+
+test "one that's no more than a liter past the order and the overrun is booked" {
+  var director = in_a_peak()
+  director.report_volume(1_000_075)
+  expect director.filled() == [(tube(1, 1), 45, 1_000_075)]
+  expect director.map().tubes[0].has_overflowed
+}
