@@ -141,9 +141,17 @@ export fn Director.new(settings: Settings, gradient: [GradientPoint]) -> Directo
 // the outlet of the standing order, so report this first whenever the pump has moved. The standing
 // order is what `order` would return now, so ask for it and obey it between any two volumes.
 export fn Director.report_volume(edit self, pumped: Int) fails Refusal {
-  claim fails == not (old @collector.pumped <= pumped <= max_volume)
+  // **No wild volume.** One that's more than a liter past the order and the overrun is refused,
+  // unless a pump that stopped at `finish` could have coasted there.
+  spec order = (old self).order()
+  spec overrun = (old @settings).plumbing.overrun_volume
+  spec could_coast = old @ending is some(ending) and pumped <= ending.at + overrun
+  spec is_wild = pumped > order.until + overrun + 1_000_000 and not could_coast
+  claim succeeds == (old @collector.pumped <= pumped <= max_volume and not is_wild)
   claim (fails :volume_went_back) == (pumped < old @collector.pumped)
-  claim (fails :volume_too_large) == (pumped > max_volume)
+  claim (fails :volume_too_large)
+    == (pumped >= old @collector.pumped and (pumped > max_volume or is_wild))
+
   claim if fails { identical(self, old self) }
   claim identical(self, Director {
     ..old self,
@@ -157,7 +165,6 @@ export fn Director.report_volume(edit self, pumped: Int) fails Refusal {
   claim @gradient_volume >= old @gradient_volume
 
   // **Accounting.** The new liquid is added to the outlet that was ordered, and to no other.
-  spec order = (old self).order()
   spec added = pumped - old @collector.pumped
   claim if succeeds { @collector.pumped == pumped }
   claim if succeeds {
@@ -177,7 +184,7 @@ export fn Director.report_volume(edit self, pumped: Int) fails Refusal {
   }
 
   // **No overflow,** as long as the pump overruns its orders by no more than was promised.
-  claim if pumped <= order.until + @settings.plumbing.overrun_volume {
+  claim if pumped <= order.until + overrun {
     if (old @collector).nothing_overflowed() { @collector.nothing_overflowed() }
   }
 

@@ -169,3 +169,14 @@ test "one that's no more than a liter past the order and the overrun is booked" 
   expect director.filled() == [(tube(1, 1), 45, 1_000_075)]
   expect director.map().tubes[0].has_overflowed
 }
+
+// The last order's `until` is where collecting ended, which here is two liters back.
+test "a pump that coasts is believed, however long after the last peak the run is ended" {
+  var director = Director.new(Settings { ..settings, max_unread_volume: 2_000_000 }, ramp)
+  director.report_reading(0)
+  director.report_volume(2_000_000)
+  director.finish()
+  for pumped in [2_000_000, 2_000_005] { director.report_volume(pumped) }
+  expect director.report_volume(2_000_006) fails :volume_too_large
+  expect director.map().waste == 2_000_005
+}

@@ -17,6 +17,7 @@ type Step =
   | pump(Small, Small)
   | overrun(Small)
   | run_away(Small)
+  | miscount
   | load(Small)
   | unload
   | zero
@@ -99,6 +100,7 @@ fn Lab.take_step(edit self, step: Step) {
       @has_run_away = true
       @pump_to(until + 10 * extra)
     }
+    :miscount => @miscount(until + overrun_volume + 1_000_000)
     :load(id) => @load(id)
     :unload => {
       @director.remove_rack()
@@ -114,6 +116,16 @@ fn Lab.take_step(edit self, step: Step) {
       @director.finish()
       @ended_at = @ended_at else @drops.size
     }
+  }
+}
+
+// Only a copy of the Director is told the highest volume that it has to believe.
+fn Lab.miscount(edit self, highest: Int) {
+  var believer = copy @director
+  believer.report_volume(highest)
+  expect believer.map().pumped == highest
+  for wild in [highest + 1, 4_294_967_295] {
+    expect @director.report_volume(wild) fails :volume_too_large
   }
 }
 
