@@ -1,5 +1,12 @@
 # Notes
 
+## Open questions
+- **Should the limit on a volume count from `finish`, once the run is over?** A finished order's
+  `until` is where the last collected liquid left the outlet, or 0. If the run is ended more than a
+  liter after that, the limit in rule 7 would refuse the pump's true volume, against rule 1. So a
+  volume within `overrun_volume` of the one at `finish` is accepted all the same. The other way is
+  to move that order's `until` up to where the run was ended, so that the limit needs no exception.
+
 ## Rules that must always hold
 1. Every microliter that I pump is in exactly one tube or in the waste, and it's the one that was
    ordered. It's my program's duty to ask for each order.
@@ -11,7 +18,10 @@
    never handed out as a fresh one.
 5. The solvent blend doesn't change during a peak, even for an advance.
 6. The map tells me which peaks are really in each tube.
-7. A bad report is refused and changes nothing. It never costs me the run.
+7. A bad report is refused and changes nothing. It never costs me the run, which goes on from the
+   next true one. A pumped volume is bad if it goes back, or is more than a liter past the standing
+   order's `until` plus `overrun_volume`, in a pause and after the run's end too. Up to there it's
+   booked, since it can't be told from a runaway pump.
 8. After a brief dip, solvent that's back at its old level is a gap, which goes to waste unless I
    chose all, and the gradient moves on, within these limits:
    - A dip isn't brief if I zero in it, or if it's part of a level stretch. That's `settle_volume` in

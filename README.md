@@ -37,6 +37,12 @@ settings and a solvent gradient, and then repeat this:
 Never skip step 3, as by reporting a batch of buffered readings. The library can't tell, and books
 the liquid to orders that you never saw, so the map would be wrong.
 
+A volume that's more than a liter past the standing order's `until` plus `overrun_volume` is taken
+for a counter's fault, even in a pause or after `finish`. It's refused with `volume_too_large`, and
+the run goes on from the next true one. One that's within `overrun_volume` of the volume at `finish`
+is never too large, since the last order's `until` can be liters back. **A wrong volume within the
+limit is booked,** as a runaway pump's would be, and lower ones are then refused for going back.
+
 `map` works at any time. Free its result with `fractions_drop_TubeMap`, and the Director with
 `fractions_drop_Director`. Use a Director from one thread at a time. A setting that's out of range
 aborts `new`, so call it as the demo does, by `fractions_try_Director_new`.
@@ -284,8 +290,9 @@ which way it was going, and that nothing else but a zero moves the baseline or e
 **Bad input**
 - A refused report changes nothing, and gives the right reason. No report can make the library
   panic, though it can still run out of memory.
-- A pumped volume is refused exactly when it goes back or is over `max_volume`. So one that's too
-  high by mistake is accepted, and the true ones after it are refused for going back.
+- A pumped volume is refused exactly when it goes back, is over `max_volume`, or is more than a liter
+  past the order's `until` plus `overrun_volume`. That last doesn't count if it's within
+  `overrun_volume` of the volume at `finish`.
 - Given settings and points that are in range, `new` accepts a gradient exactly when it has points
   and they're in order.
 

@@ -16,6 +16,9 @@ import ./src/units { PositiveVolume, Reading, Signal, Volume, max_volume }
 // A panic would lose the record of what's in the tubes.
 must not panic
 
+// How far a pump may seem to have run away before it's the counter that's taken to be wrong.
+const max_runaway = 1_000_000
+
 pub data Settings {
   plumbing: Plumbing,
   detection: Detection,
@@ -48,6 +51,7 @@ pub data Order {
 // Why a report was refused. Nothing has changed, and the run can go on.
 pub type Refusal =
   | volume_went_back
+  // It's over `max_volume`, or is a pumped volume that's too far past the order to be believed.
   | volume_too_large
   // A rack has to have a tube, and its tubes have to hold more than the overrun volume.
   | unusable_rack
@@ -140,6 +144,8 @@ export fn Director.new(settings: Settings, gradient: [GradientPoint]) -> Directo
 // Reports the microliters that have been pumped since the run began. The new liquid is booked to
 // the outlet of the standing order, so report this first whenever the pump has moved. The standing
 // order is what `order` would return now, so ask for it and obey it between any two volumes.
+// A volume that's more than a liter past that order's `until` plus `overrun_volume` is refused as
+// too large, unless it's within `overrun_volume` of the volume at `finish`.
 export fn Director.report_volume(edit self, pumped: Int) fails Refusal {
   // **No wild volume.** One that's more than a liter past the order and the overrun is refused,
   // unless a pump that stopped at `finish` could have coasted there.
@@ -196,9 +202,10 @@ export fn Director.report_volume(edit self, pumped: Int) fails Refusal {
 
   if pumped < @collector.pumped { fail :volume_went_back }
   to = Volume.of(pumped) else fail :volume_too_large
+  next = @route()
+  if @is_too_far(to, next) { fail :volume_too_large }
   if to == @collector.pumped { return }
 
-  next = @route()
   if not @is_blend_held() {
     @gradient_volume = min(@gradient_volume + to - @collector.pumped, max_volume)
   }
@@ -763,6 +770,14 @@ fn Director.pump_limit(self) -> Int {
 
   last_read_at = @detector.last_read_at else return 0
   last_read_at + @settings.max_unread_volume
+}
+
+// Returns whether a pumped volume is too far past the route to be believed. A run's last route can
+// have run out liters before `finish`, and what the pump coasts then still has to be booked.
+fn Director.is_too_far(self, pumped: Volume, next: Route) -> Bool {
+  stopped_at = pumped - @settings.plumbing.overrun_volume
+  if @ending is some(ending) and stopped_at <= ending.at { return false }
+  stopped_at - max_runaway > next.until
 }
 
 fn Director.pump_for(self, next: Route) -> Pump {

@@ -23,8 +23,8 @@ static const fractions_Settings settings = {
 
 static const fractions_GradientPoint ramp[] = {{0, 0}, {100000000, 10000}};
 
-static fractions_Director new_director(void) {
-  fractions_DirectorOrBadGradient made = fractions_Director_new(&settings, (fractions_GradientPointSlice){ramp, 2});
+static fractions_Director new_director(const fractions_Settings *chosen) {
+  fractions_DirectorOrBadGradient made = fractions_Director_new(chosen, (fractions_GradientPointSlice){ramp, 2});
   EXPECT(made.kind == fractions_DirectorOrBadGradient_ok);
   return made.ok;
 }
@@ -50,7 +50,9 @@ static void test_bad_settings(void) {
 }
 
 static void test_extreme_reports(void) {
-  fractions_Director director = new_director();
+  fractions_Settings huge_overrun = settings;
+  huge_overrun.plumbing.overrun_volume = fractions_max_volume / 10;
+  fractions_Director director = new_director(&huge_overrun);
   EXPECT(is_refused(fractions_Director_report_volume(&director, INT64_MIN), fractions_Refusal_volume_went_back));
   EXPECT(is_refused(fractions_Director_report_volume(&director, INT64_MAX), fractions_Refusal_volume_too_large));
   EXPECT(is_refused(fractions_Director_load_rack(&director, 1, -1, 500), fractions_Refusal_unusable_rack));
@@ -87,7 +89,7 @@ static void test_long_run_with_a_polled_pump(void) {
   static int64_t levels[RACKS][TUBES_PER_RACK];
   int64_t pumped = 0, waste = 0, rack = -1;
   bool is_moving = false;
-  fractions_Director director = new_director();
+  fractions_Director director = new_director(&settings);
 
   for (;;) {
     EXPECT(is_accepted(fractions_Director_report_volume(&director, pumped)));
@@ -140,7 +142,7 @@ static void test_long_run_with_a_polled_pump(void) {
 // if a zero went through all of the earlier peaks.
 static void test_long_run_with_zeros(void) {
   enum { STEPS = 500000, HEIGHT = 500 };
-  fractions_Director director = new_director();
+  fractions_Director director = new_director(&settings);
   EXPECT(is_refused(fractions_Director_zero(&director), fractions_Refusal_no_filtered_reading));
   EXPECT(is_accepted(fractions_Director_load_rack(&director, 1, STEPS, 500)));
 
@@ -229,7 +231,7 @@ static void test_long_run_with_choices(void) {
 // operator tries to skip to the next at every poll. This would take minutes if an advance went
 // through all of the points.
 static void test_long_run_with_advances(void) {
-  enum { POINTS = 1000000, SPACING = 1000000 };
+  enum { POINTS = 1000000, SPACING = 1000000, LITER = 1000000 };
   static fractions_GradientPoint points[POINTS];
   for (int64_t i = 0; i < POINTS; i++) points[i] = (fractions_GradientPoint){.volume = i * SPACING, .blend = i % 10000};
   fractions_DirectorOrBadGradient made = fractions_Director_new(&settings, (fractions_GradientPointSlice){points, POINTS});
@@ -259,7 +261,12 @@ static void test_long_run_with_advances(void) {
   // The gradient and the pump both go as far as they can.
   EXPECT(is_accepted(fractions_Director_zero(director)));
   EXPECT(is_accepted(fractions_Director_advance(director, fractions_max_volume)));
-  EXPECT(is_accepted(fractions_Director_report_volume(director, fractions_max_volume)));
+  EXPECT(is_refused(fractions_Director_report_volume(director, fractions_max_volume), fractions_Refusal_volume_too_large));
+  while (pumped < fractions_max_volume) {
+    pumped = pumped + LITER < fractions_max_volume ? pumped + LITER : fractions_max_volume;
+    EXPECT(is_accepted(fractions_Director_report_volume(director, pumped)));
+    fractions_Director_report_reading(director, fractions_Director_baseline(director).value);
+  }
   EXPECT(fractions_Director_order(director).gradient_volume == fractions_max_volume);
 
   fractions_Director_finish(director);
