@@ -1,6 +1,6 @@
-// Checks that a valley between two compounds splits them.
+// Checks that a valley between two compounds splits them, and that bubbles don't split one.
 
-import ./runs { Run, bells, demo, small }
+import ./runs { Run, Setup, bells, demo, small }
 
 fn Run.overlaps(self) -> List<Bool> {
   @director.map().peaks.map(found => found.peak.overlaps_previous)
@@ -26,4 +26,33 @@ test "a small bell and a large one after it get tubes of their own" {
   expect run.peaks() is [(3825, some(3975..=4487)), (4487..=5000, some(_))]
   if settle_volume == 1500 { expect run.peaks() is [(_, some(4487)), (4487, _)] }
   expect run.director.map().tubes.all(mapped => mapped.shares.size <= 1)
+}
+
+fn filtered_by(spike_width: Int) -> Setup {
+  var setup = small
+  setup.settings.spike_width = spike_width
+  setup
+}
+
+test "two bubbles beside a compound's top don't split it" {
+  run = Run(filtered_by(1), [0, 0, 0, 100, 200, 5000, 380, 400, 380, 5000, 200, 100, 0])
+  expect run.peaks() == [(20, 120)]
+}
+
+test "a real valley is still split" {
+  run = Run(filtered_by(1), [0, 0, 0, 100, 300, 300, 200, 100, 100, 200, 300, 300, 100, 0])
+  expect run.peaks() == [(20, 75), (75, 130)]
+}
+
+test "bubbles on a bell's flank don't split it" {
+  var signals = bells([(4000, 2500)])
+  signals[3600 / demo.interval] += 9000
+  signals[3725 / demo.interval] -= 9000
+  expect Run(demo, signals).peaks().size == 1
+}
+
+test "nor do those on both sides of its top" {
+  var signals = bells([(4000, 50_000)])
+  for volume in [3900, 3925, 4050, 4075] { signals[volume / demo.interval] += 9000 }
+  expect Run(demo, signals).peaks().size == 1
 }
