@@ -1,5 +1,6 @@
 // Checks that a valley between two compounds splits them, and that bubbles don't split one.
 
+import random
 import ./runs { Run, Setup, bells, demo, small }
 
 fn Run.overlaps(self) -> List<Bool> {
@@ -55,4 +56,61 @@ test "nor do those on both sides of its top" {
   var signals = bells([(4000, 50_000)])
   for volume in [3900, 3925, 4050, 4075] { signals[volume / demo.interval] += 9000 }
   expect Run(demo, signals).peaks().size == 1
+}
+
+type Width = Int where 1 <= it <= 3
+
+// Adds bubbles of both signs at random, often as many as the spike width allows.
+fn with_bubbles(signals: [Int], spike_width: Width, edit rng: random.Rng) -> List<Int> {
+  var spoiled = List<Int>(), is_bubble = List<Bool>()
+  for signal in signals {
+    has_room = is_bubble.last_items(2 * spike_width).count(was => was) < spike_width
+    is_bubble.push(has_room and rng.below(2) == 0)
+    bubble = if rng.below(2) == 0 { 9000 } else { -9000 }
+    spoiled.push(if is_bubble[is_bubble.size - 1] { signal + bubble } else { signal })
+  }
+
+  spoiled
+}
+
+// Runs these between stretches of solvent. No peak has time to end among them.
+fn run_with_bubbles(signals: [Int], spike_width: Width, edit rng: random.Rng) -> Run {
+  var setup = filtered_by(spike_width)
+  setup.settings.detection.settle_volume = 1000
+  solvent = List.filled(3 * spike_width, 0)
+  Run(setup, with_bubbles(solvent + signals + solvent, spike_width, edit rng) + [0])
+}
+
+type Flank = List<u8> where it.size <= 12
+
+test "no bubbles within the spike width split a compound of any shape" (
+  front: Flank,
+  back: Flank,
+  spike_width: Width,
+  seed: u32,
+) {
+  var rng = random.new(seed)
+  compound = (front.sorted() + back.sorted().reversed()).map(height => 10 * Int(height))
+  for _ in 0..20 {
+    expect run_with_bubbles(compound, spike_width, edit rng).peaks().size <= 1
+  }
+}
+
+test "nor do they hide a long valley" (spike_width: Width, seed: u32) {
+  var rng = random.new(seed)
+  (top, floor) = (List.filled(2 * spike_width + 1, 300), List.filled(6 * spike_width, 280))
+  for _ in 0..20 {
+    run = run_with_bubbles(top + floor + top, spike_width, edit rng)
+    expect run.overlaps() == [false, true]
+  }
+}
+
+test "with no bubbles, a valley only has to be longer than a spike" {
+  spike_width = each(0..=4)
+  (top, floor) = (List.filled(spike_width + 1, 300), List.filled(spike_width + each(1..=3), 280))
+  signals = List.filled(2 * spike_width + 1, 0) + top + floor + top
+  middle = 10 * (signals.size - top.size) - 5 * (floor.size + 1)
+
+  run = Run(filtered_by(spike_width), signals + floor + top + [0])
+  expect run.overlaps() == [false, true, true] and run.peaks()[1].0 == middle
 }
