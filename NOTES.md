@@ -51,6 +51,10 @@
     other reports, a run has the same outlets, pauses, baseline and map as it would without it.
 17. Whether a stretch counts as level doesn't depend on where it happens to start. A signal that has
     been level for `settle_volume` counts as level, whatever reading came just before.
+18. Two compounds that both stand out from the baseline are two peaks, if the valley between them is
+    deep enough and too long to be bubbles, however slowly the second rises. Unless the first has
+    ended by then, they're split at its floor. It's long enough if it's `valley_depth` down for
+    `spike_width + 1` readings in a row, or for `4 * spike_width` filtered ones.
 
 ## Other rules
 - Where these notes say that a peak is collected or that solvent goes to waste, that's under peaks.

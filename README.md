@@ -55,7 +55,7 @@ aborts `new`, so call it as the demo does, by `fractions_try_Director_new`.
 | `valley_depth` | The fall and rise that split two peaks. Make it more than the noise. |
 | `max_drift` | The most that the baseline moves in a milliliter. Anything slower is taken for drift, so keep it tight, but above the real drift. A step up is only worn away by the difference. |
 | `settle_volume` | How long the signal stays level before a peak is over. About a quarter of a peak's width. |
-| `spike_width` | How many readings bubbles can spoil, of any `2 * spike_width + 1` in a row. |
+| `spike_width` | How many readings bubbles can spoil, of any `2 * spike_width + 1` in a row. It also sets how long a valley has to be. |
 | `max_unread_volume` | How far the pump may go without a reading. |
 
 The rest of this section is about a run that collects peaks, as one does until there's a choice.
@@ -65,6 +65,13 @@ readings have to fit in it. To cut at the very bottom of a valley, the rise of `
 fit as well. A switch that's decided too late is made at once, and the map shows the loss or the
 mixed tube. The switch back to waste is late by as much as `settle_volume` and `spike_width`
 readings exceed the tubing, so a peak's last tubes may hold only solvent.
+
+**A valley that's too brief to be told from bubbles doesn't split a peak.** It has to be deep enough
+for `spike_width + 1` readings in a row. If bubbles break those up, `4 * spike_width` filtered
+readings in a row will do. So bubbles within `spike_width` make no valley, but they can hide a real
+one that's deep enough for fewer than `6 * spike_width` readings. They can also move where a peak
+starts, ends or is cut. If `settle_volume` has fewer than `4 * spike_width` readings, they can end a
+peak early, and the rest of its compound is then another.
 
 The signal is level when no two filtered readings of the last `settle_volume` differ by more than
 half the threshold and `max_drift` allow. What came before them makes no difference.
@@ -227,16 +234,17 @@ spike filter.
   An open one can't end before its top so far, but what came after that may turn out to be solvent
   or the next peak. `finish` ends it at the pumped volume.
 - The spike filter gives the median of `2 * spike_width + 1` readings, at the middle one's volume.
-  That doesn't prove that bubbles are harmless. Two that are close together can still split a
-  compound into two peaks, as [REVIEWS.md](REVIEWS.md) shows.
+  With it comes a *floor*, which is the highest of the last `spike_width + 1` readings up to that
+  one, or of the last `4 * spike_width` filtered readings if that's lower. With a `spike_width` of 0,
+  it's the reading itself.
 - A reading leaves a peak open if it and the `2 * spike_width` before it are all above the baseline
   by more than the threshold.
 - A peak is only noticed at a filtered reading that's above the baseline by more than the threshold.
   It starts from the reading before, or if it `overlaps_previous`, where the peak before it ends.
-- An open peak's `top` is the highest filtered reading from when it was noticed until the filtered
-  signal has fallen from there by `valley_depth`. That valley is remembered for as long as the peak
-  is open. The peak is split exactly when the signal has risen as far again, however slowly, and is
-  above the baseline by more than the threshold.
+- An open peak's `top` is the highest filtered reading from when it was noticed until a later floor
+  is `valley_depth` below it. That valley is remembered for as long as the peak is open. The peak is
+  split exactly when the filtered signal has risen as far above the lowest floor, however slowly,
+  and is above the baseline by more than the threshold.
 
 **How one filtered reading moves the baseline**
 
@@ -305,7 +313,8 @@ which way it was going, and that nothing else but a zero moves the baseline or e
 - That a peak ever ends by itself, and that the baseline catches up after a dip.
 - That a run goes on to find the same peaks after a zero as a new run would, and that a zero works on
   a solvent with noise and drift.
-- That the readings in which peaks are found are exactly the spike filter's.
+- That the readings and floors in which peaks are found are exactly the spike filter's.
+- That bubbles within `spike_width` make no valley, and hide no long one.
 - That choices and advances make no difference to a run that has none. The demo and the older worked
   examples make neither.
 - Calls from C, including a run of 200 liters and 100,000 peaks with a pump that overruns, one with

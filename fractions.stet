@@ -22,8 +22,11 @@ const max_runaway = 1_000_000
 pub data Settings {
   plumbing: Plumbing,
   detection: Detection,
-  // Spikes are ignored if they spoil at most this many of any `2 * spike_width + 1` readings in a
-  // row. Peaks are noticed this many readings later.
+  // Spikes are filtered out if they spoil at most this many of any `2 * spike_width + 1` readings
+  // in a row. They then make no valley, but can still move where a peak starts, ends or is cut, and
+  // can hide a short valley. A valley only splits a peak if it's deep enough for `spike_width + 1`
+  // readings in a row, or, once they're filtered, for `4 * spike_width`. Peaks are noticed this
+  // many readings later.
   spike_width: SpikeWidth,
   // The most microliters that may be pumped without a reading, so that a dead detector pauses the
   // run and doesn't send it all to the waste.

@@ -19,6 +19,9 @@ pub type Detector {
     every i in 0..j { @filter.window[i].volume < @filter.window[j].volume }
   }
   claim every reading in @filter.window { @last_read_at is some(last) and reading.volume <= last }
+  claim every past in @filter.history {
+    @finder is some(finder) and past.volume <= finder.latest.volume
+  }
   claim if @is_stopped { not @is_in_peak() }
   claim if not @is_stopped and @finder is some(finder) {
     @last_read_at is some(last)
@@ -66,9 +69,9 @@ pub fn Detector.push(edit self, reading: Reading) {
   if @last_read_at is some(last) and reading.volume <= last { return }
   @last_read_at = reading.volume
 
-  cleaned = @filter.push(reading) else return
+  (cleaned, floor) = @filter.push(reading) else return
   if edit @finder is some(finder) {
-    finder.push(cleaned)
+    finder.push(cleaned, floor)
   } else {
     @finder = PeakFinder.new(@detection, cleaned)
   }

@@ -4,6 +4,7 @@
 import ./baseline { Baseline, Drift }
 import ./level { LevelStretch }
 import ./solvent { Sample, Solvent }
+import ./spikes { Floor }
 import ./units { Height, PositiveVolume, Reading, Signal, Span, Volume }
 
 // What counts as a peak.
@@ -11,8 +12,8 @@ pub data Detection {
   // A peak starts when the signal is more than this above the baseline. Make it at least twice the
   // noise, measured from lowest to highest.
   threshold: Height,
-  // Two peaks are split where the signal falls by this much and then rises by this much. Make it
-  // more than the noise.
+  // Two peaks are split where the signal falls by this much and then rises by this much, unless
+  // that's too brief for `spike_width`. Make it more than the noise.
   valley_depth: Height,
   // The most that the baseline can move in a milliliter.
   max_drift: Drift,
@@ -79,7 +80,7 @@ pub spec fn have_same_zeros(earlier: [Peak], later: [Peak]) -> Bool {
   }
 }
 
-// The lowest signal since a peak's top, and the first and last readings that had it.
+// The lowest floor since a peak's top, and the first and last readings that were on it.
 type Valley { signal: Signal, from: Volume, to: Volume }
 
 pub type PeakFinder {
@@ -138,8 +139,9 @@ pub spec fn PeakFinder.rests_at(self, signal: Signal) -> Bool {
     and @level.rests_at(signal)
 }
 
-pub fn PeakFinder.push(edit self, reading: Reading) {
-  proved require reading.volume > @latest.volume
+// Takes a cleaned reading, and the floor that ends at it.
+pub fn PeakFinder.push(edit self, reading: Reading, floor: Floor) {
+  proved require reading.volume > @latest.volume and floor.from <= reading.volume
   claim @latest == reading
   claim have_same_zeros(old @peaks, @peaks)
   claim if (old self).rests_at(reading.signal) {
@@ -178,13 +180,14 @@ pub fn PeakFinder.push(edit self, reading: Reading) {
       == if old @valley is none and reading.signal > top.signal { reading } else { top }
   }
 
-  // **Valleys.** Once an open peak has fallen by `valley_depth`, its lowest signal since the top is
-  // remembered. It's split exactly when a reading that stands out has risen that far again.
+  // **Valleys.** Once an open peak has a floor that's `valley_depth` below its top, the lowest such
+  // is remembered. It's split exactly when a reading that stands out has risen that far again.
   claim if @is_in_peak() and @peaks.size == count {
     top = @peaks[count - 1].top
-    lowest = min(reading.signal, (old @valley)?.signal else reading.signal)
+    before = (old @valley)?.signal
+    is_deep = floor.from > top.volume and Int(top.signal) - floor.signal >= @detection.valley_depth
     @valley?.signal
-      == if Int(top.signal) - lowest >= @detection.valley_depth { some(lowest) } else { none }
+      == if is_deep { some(min(floor.signal, before else floor.signal)) } else { before }
   }
 
   claim if (old self).is_in_peak() {
@@ -225,7 +228,7 @@ pub fn PeakFinder.push(edit self, reading: Reading) {
     @end_peak(volume)
     @peaks.push(Peak { start: volume, end: none, top: reading, overlaps_previous: true })
   } else {
-    @follow_peak(reading)
+    @follow_peak(reading, floor)
   }
 }
 
@@ -259,20 +262,20 @@ fn PeakFinder.valley_before(self, reading: Reading) -> Volume? {
   if has_risen and stands_out { (valley.from + valley.to) / 2 } else { none }
 }
 
-fn PeakFinder.follow_peak(edit self, reading: Reading) {
+fn PeakFinder.follow_peak(edit self, reading: Reading, floor: Floor) {
   proved require @is_in_peak()
     and @peaks[@peaks.size - 1].top.volume < reading.volume == @latest.volume
+  proved require floor.from <= reading.volume
 
   last = @peaks.size - 1
-  fall = Int(@peaks[last].top.signal) - reading.signal
-  if @valley is some(valley) and reading.signal >= valley.signal {
-    // Even a reading above the top isn't a new top, but the foot of a compound that has yet to
-    // stand out from the baseline.
-    if reading.signal == valley.signal { @valley = Valley { ..valley, to: reading.volume } }
-  } else if fall < 0 {
+  top = @peaks[last].top
+  if @valley is some(valley) and floor.signal >= valley.signal {
+    if floor.signal == valley.signal { @valley = Valley { ..valley, to: reading.volume } }
+  } else if @valley is none and reading.signal > top.signal {
+    // After a valley, this would be the foot of a compound that has yet to stand out.
     @peaks[last].top = reading
-  } else if fall >= @detection.valley_depth {
-    @valley = Valley { signal: reading.signal, from: reading.volume, to: reading.volume }
+  } else if floor.from > top.volume and Int(top.signal) - floor.signal >= @detection.valley_depth {
+    @valley = Valley { signal: floor.signal, from: floor.from, to: reading.volume }
   }
 }
 

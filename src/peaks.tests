@@ -1,12 +1,15 @@
 const detection = Detection { threshold: 10, valley_depth: 20, max_drift: 0, settle_volume: 20 }
 
+// Reads a signal 10 µL after the last. With no spike filter, each is its own floor.
+fn PeakFinder.read_next(edit self, signal: Int) {
+  reading = Reading { volume: @latest.volume + 10, signal: i32(signal) }
+  @push(reading, Floor { signal: reading.signal, from: reading.volume })
+}
+
 // Reads signals that are 10 µL apart, starting at 0.
 fn finder_after(signals: [Int], settings: Detection = detection) -> PeakFinder {
   var finder = PeakFinder.new(settings, Reading { volume: 0, signal: i32(signals[0]) })
-  for index in 1..signals.size {
-    finder.push(Reading { volume: 10 * index, signal: i32(signals[index]) })
-  }
-
+  for signal in signals[1..] { finder.read_next(signal) }
   finder
 }
 
@@ -112,7 +115,7 @@ test "no peak has a deep valley in it, with a compound on both sides" (
   var finder = finder_after([0], settings), in_peak = List<Int>()
   for signal in signals + [500] {
     count = finder.peaks.size
-    finder.push(Reading { volume: finder.latest.volume + 10, signal: i32(signal) })
+    finder.read_next(signal)
     if finder.peaks.size > count { in_peak.clear() }
     if finder.baseline.height_of(i32(signal)) > settings.threshold {
       for index, low in in_peak {
@@ -128,10 +131,7 @@ test "no peak has a deep valley in it, with a compound on both sides" (
 fn zeroed_between(before: [Int], after: [Int], settings: Detection = detection) -> PeakFinder {
   var finder = finder_after(before, settings)
   finder.zero()
-  for signal in after {
-    finder.push(Reading { volume: finder.latest.volume + 10, signal: i32(signal) })
-  }
-
+  for signal in after { finder.read_next(signal) }
   finder
 }
 

@@ -2,7 +2,7 @@
 fn filtered(width: SpikeWidth, signals: [Signal]) -> List<(Int, Signal)> {
   var filter = SpikeFilter.new(width), cleaned = List<(Int, Signal)>()
   for index, signal in signals {
-    if filter.push(Reading { volume: 10 * index, signal }) is some(reading) {
+    if filter.push(Reading { volume: 10 * index, signal }) is some((reading, _)) {
       cleaned.push((reading.volume, reading.signal))
     }
   }
