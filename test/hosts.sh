@@ -5,13 +5,39 @@ set -eu
 stet build --lib c fractions.stet -o dist/c
 
 compile() {
-  cc -O2 -Wall -Wextra -Werror -iquote dist/c "hosts/c/$1.c" dist/c/fractions_rt.c \
-    dist/c/fractions_try.c dist/c/libfractions.a -pthread -lm -o "dist/$1"
+  cc -O2 -Wall -Wextra -Werror -iquote dist/c "$1.c" dist/c/fractions_rt.c \
+    dist/c/fractions_try.c dist/c/libfractions.a -pthread -lm -o "dist/$(basename "$1")"
 }
 
-compile demo
+compile hosts/c/demo
 dist/demo > dist/demo.txt
 diff hosts/c/demo.txt dist/demo.txt
 
-compile tests
+# Builds a copy of the demo with this edit.
+compile_edited_demo() {
+  sed "$1" hosts/c/demo.c > dist/edited.c
+  if cmp -s hosts/c/demo.c dist/edited.c; then
+    echo "This edit no longer fits the demo: $1" >&2
+    exit 1
+  fi
+  compile dist/edited
+}
+
+# The run has to finish with three peaks, of which just the third overlaps, and no overflow.
+expect_purified() {
+  if ! timeout 20 dist/edited > dist/edited.txt || grep -q overflowed dist/edited.txt ||
+    [ "$(grep ^Peak dist/edited.txt | cut -d , -f 3 | tr '\n' /)" != '// overlaps the one before/' ]; then
+    cat dist/edited.txt
+    echo "The demo failed with $1." >&2
+    exit 1
+  fi
+}
+
+compile_edited_demo 's/^  pumped = \(.*\);$/  pumped = (\1) + atoi(getenv("OVERRUN"));/'
+for OVERRUN in 1 7 50; do
+  export OVERRUN
+  expect_purified "an overrun of $OVERRUN"
+done
+
+compile hosts/c/tests
 dist/tests
