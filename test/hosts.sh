@@ -34,10 +34,17 @@ expect_purified() {
 }
 
 compile_edited_demo 's/^  pumped = \(.*\);$/  pumped = (\1) + atoi(getenv("OVERRUN"));/'
-for OVERRUN in 1 7 50; do
+for OVERRUN in $(seq 0 50); do
   export OVERRUN
   expect_purified "an overrun of $OVERRUN"
 done
+
+# This pump stops anywhere from where it was to the end of the overrun.
+compile_edited_demo 's/^  pumped = \(.*\);$/  pumped += rand() % ((\1) + 51 - pumped);/'
+expect_purified "an erratic pump"
+
+compile_edited_demo 's/max_unread_volume = 100/max_unread_volume = 10/'
+expect_purified "orders that run out before a reading is due"
 
 compile hosts/c/tests
 dist/tests
