@@ -319,6 +319,7 @@ which way it was going, and that nothing else but a zero moves the baseline or e
   examples make neither.
 - Calls from C, including a run of 200 liters and 100,000 peaks with a pump that overruns, one with
   500,000 zeros, one with 600,000 choices in the tubing at once, and one with a million advances.
+- That the demo finishes its run with any pump that stays within the overrun volume.
 - That a report which is added later has the claims that all reports share (test/header.sh). It has
   to be added to proved.stet's list by hand.
 

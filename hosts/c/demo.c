@@ -35,7 +35,8 @@ static int32_t read_detector(void) {
   return (int32_t)(compounds + pumped / 50 + noise + bubble);
 }
 
-// Pumps until the next reading is due, or the order runs out.
+// Pumps until the next reading is due, or the order runs out. It may stop short, or go too far by
+// as much as the overrun volume.
 static void run_pump(int64_t until) {
   int64_t next_reading = (pumped / READING_INTERVAL + 1) * READING_INTERVAL;
   pumped = until < next_reading ? until : next_reading;
@@ -72,8 +73,10 @@ static void purify(fractions_Director *director) {
   check(fractions_Director_load_rack(director, rack, TUBES_PER_RACK, TUBE_CAPACITY));
 
   for (;;) {
+    // The detector is read wherever the pump has stopped, since no pump stops on the exact
+    // microliter. That also answers a pause for a reading.
     check(fractions_Director_report_volume(director, pumped));
-    if (pumped % READING_INTERVAL == 0) fractions_Director_report_reading(director, read_detector());
+    fractions_Director_report_reading(director, read_detector());
     if (fractions_Director_order(director).gradient_volume >= GRADIENT_END) fractions_Director_finish(director);
 
     fractions_Order order = fractions_Director_order(director);
