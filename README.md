@@ -235,8 +235,8 @@ spike filter.
   or the next peak. `finish` ends it at the pumped volume.
 - The spike filter gives the median of `2 * spike_width + 1` readings, at the middle one's volume.
   With it comes a *floor*, which is the highest of the last `spike_width + 1` readings up to that
-  one, or of the last `4 * spike_width` filtered readings if that's lower. With a `spike_width` of 0,
-  it's the reading itself.
+  one, or of the last `4 * spike_width` filtered readings if that's lower. With a `spike_width` of
+  0, it's the reading itself.
 - A reading leaves a peak open if it and the `2 * spike_width` before it are all above the baseline
   by more than the threshold.
 - A peak is only noticed at a filtered reading that's above the baseline by more than the threshold.
@@ -298,8 +298,8 @@ which way it was going, and that nothing else but a zero moves the baseline or e
 **Bad input**
 - A refused report changes nothing, and gives the right reason. No report can make the library
   panic, though it can still run out of memory.
-- A pumped volume is refused exactly when it goes back, is over `max_volume`, or is more than a liter
-  past the order's `until` plus `overrun_volume`. That last doesn't count if it's within
+- A pumped volume is refused exactly when it goes back, is over `max_volume`, or is more than a
+  liter past the order's `until` plus `overrun_volume`. That last doesn't count if it's within
   `overrun_volume` of the volume at `finish`.
 - Given settings and points that are in range, `new` accepts a gradient exactly when it has points
   and they're in order.
@@ -318,7 +318,8 @@ which way it was going, and that nothing else but a zero moves the baseline or e
 - That choices and advances make no difference to a run that has none. The demo and the older worked
   examples make neither.
 - Calls from C, including a run of 200 liters and 100,000 peaks with a pump that overruns, one with
-  500,000 zeros, one with 600,000 choices in the tubing at once, and one with a million advances.
+  500,000 zeros, one with 600,000 choices in the tubing at once, one with a million advances, and
+  one with two million readings in the settling volume.
 - That the demo finishes its run with any pump that stays within the overrun volume.
 - That a report which is added later has the claims that all reports share (test/header.sh). It has
   to be added to proved.stet's list by hand.

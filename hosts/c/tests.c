@@ -274,6 +274,26 @@ static void test_long_run_with_advances(void) {
   fractions_drop_Director(director);
 }
 
+// A peak's tail falls steadily, and is level for just as long as it has to be. This would take an
+// hour if a reading were compared with all of the others in the settling volume.
+static void test_long_settling_volume(void) {
+  enum { READINGS = 2000000 };
+  fractions_Settings patient = settings;
+  patient.detection = (fractions_Detection){
+    .threshold = 2 * READINGS, .valley_depth = 50, .max_drift = 0, .settle_volume = READINGS * POLL};
+  patient.spike_width = 0;
+  fractions_Director director = new_director(&patient);
+  fractions_Director_report_reading(&director, 0);
+
+  for (int64_t index = 1; index <= READINGS + 2; index++) {
+    EXPECT(is_accepted(fractions_Director_report_volume(&director, index * POLL)));
+    fractions_Director_report_reading(&director, index == 1 ? INT32_MAX : (int32_t)(READINGS + 2 - index));
+    EXPECT(fractions_Director_order(&director).is_blend_held == (index < READINGS + 2));
+  }
+
+  fractions_drop_Director(&director);
+}
+
 int main(void) {
   test_bad_settings();
   test_extreme_reports();
@@ -281,4 +301,5 @@ int main(void) {
   test_long_run_with_zeros();
   test_long_run_with_choices();
   test_long_run_with_advances();
+  test_long_settling_volume();
 }
