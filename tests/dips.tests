@@ -1,51 +1,12 @@
 // Runs dips below the baseline past the detector, and checks that solvent still goes to waste and
 // compounds to tubes.
 
-import ../fractions { Director, Settings }
-import ../src/gradient { GradientPoint }
-import ../src/peaks { Detection }
-import ../src/routing { Plumbing }
-import ../src/units { Volume }
-
-type Run { director: Director, interval: Int, pumped: Int = 0 }
-
-fn Run.new(settings: Settings, interval: Int, capacity: Int) -> Run {
-  var director = Director.new(settings, [GradientPoint { volume: 0, blend: 0 }])
-  director.load_rack(1, 1000, capacity)
-  Run { director, interval }
-}
-
-// Obeys every order until `volume` has been pumped. The last signal repeats.
-fn Run.pump_to(edit self, volume: Int, signals: [Int]) {
-  loop {
-    index = @pumped / @interval
-    if @pumped % @interval == 0 {
-      @director.report_reading(i32(signals[min(index, signals.size - 1)]))
-    }
-
-    if @pumped == volume { return }
-    order = @director.order()
-    expect order.pump == :run
-    @pumped = min(min(order.until, (index + 1) * @interval), volume)
-    @director.report_volume(@pumped)
-  }
-}
-
-fn Run.spans(self) -> List<(Volume, Volume?)> {
-  @director.map().peaks.map(found => (found.peak.start, found.peak.end))
-}
+import ./runs { Run, Setup }
 
 // Reads signals that are 10 µL apart, for at least 300 µL. By then the gradient has to be moving.
 fn run_of(signals: [Int], max_drift: Int = 0) -> Run {
-  settings = Settings {
-    plumbing: Plumbing { tubing_volume: 35, overrun_volume: 5 },
-    detection: Detection { threshold: 10, valley_depth: 20, max_drift, settle_volume: 20 },
-    spike_width: 0,
-    max_unread_volume: 10,
-  }
-
-  var run = Run(settings, 10, 100)
-  run.pump_to(max(300, 10 * (signals.size - 1)), signals)
+  var run = Run(signals, Setup { max_drift, tube_count: 1000 })
+  run.pump_to(max(300, 10 * (signals.size - 1)))
   expect not run.director.order().is_blend_held
   run
 }
@@ -55,16 +16,17 @@ fn triangle(volume: Int, from: Int, to: Int, height: Int) -> Int {
 }
 
 test "a solvent front that swings up and down doesn't swallow the compound after it" {
-  settings = Settings {
-    plumbing: Plumbing { tubing_volume: 600, overrun_volume: 40 },
-    detection: Detection {
-      threshold: 2000,
-      valley_depth: 2000,
-      max_drift: each(100, 0),
-      settle_volume: 1500,
-    },
+  setup = Setup {
+    tubing_volume: 600,
+    overrun_volume: 40,
+    threshold: 2000,
+    valley_depth: 2000,
+    max_drift: each(100, 0),
+    settle_volume: 1500,
     spike_width: 2,
     max_unread_volume: 200,
+    interval: 40,
+    capacity: 12_000,
   }
 
   signals = List.filled_by(2501, index => {
@@ -73,82 +35,82 @@ test "a solvent front that swings up and down doesn't swallow the compound after
     front + dip + triangle(40 * index, 57_000, 63_000, 750_000)
   })
 
-  var run = Run(settings, 40, 12_000)
-  run.pump_to(17_000, signals)
+  var run = Run(signals, setup)
+  run.pump_to(17_000)
   expect not run.director.order().is_blend_held
 
-  run.pump_to(100_000, signals)
-  expect run.spans() is [(11_400, some(0..=14_000)), (57_000, some(63_000))]
+  run.pump_to(100_000)
+  expect run.peaks() is [(11_400, some(0..=14_000)), (57_000, some(63_000))]
   expect run.director.map().tubes.size == 2 and run.director.baseline() == 0
 }
 
 test "the recovery from a dip right after a peak isn't a peak" {
   run = run_of([0, 0, 50, 90, 40, -200, -500, -200, 0])
-  expect run.spans() is [(10, some(50..=80))] and run.director.baseline() == 0
+  expect run.peaks() is [(10, some(50..=80))] and run.director.baseline() == 0
 }
 
 test "nor is it before the peak is known to have ended" {
   run = run_of([0, 0, 50, 90, 40, 0, -200, -500, -200, 0])
-  expect run.spans() is [(10, some(50..=90))] and run.director.baseline() == 0
+  expect run.peaks() is [(10, some(50..=90))] and run.director.baseline() == 0
 }
 
 test "nor is it between peaks" {
   run = run_of([0, 0, -200, -500, -200, 0])
-  expect run.spans().is_empty() and run.director.baseline() == 0
+  expect run.peaks().is_empty() and run.director.baseline() == 0
 }
 
 test "nor is it when the dip's first reading completes a level stretch" {
   run = run_of([0, 0, 0, 0, -24, 0], 1000)
-  expect run.spans().is_empty() and run.director.baseline() == 0
+  expect run.peaks().is_empty() and run.director.baseline() == 0
 }
 
 test "such a dip doesn't leave the baseline so low that the next peak never ends" {
   run = run_of([0, 0, -3, 0, -8, 0, 0, 50, 90, 40, 0])
-  expect run.spans() == [(60, 100)]
+  expect run.peaks() == [(60, 100)]
 }
 
 test "a compound that rises out of a dip is a peak of its own" {
   run = run_of([0, 0, 50, 90, -200, 0, 60, 120, 60, 0])
-  expect run.spans() is [(10, some(_)), (40..=50, some(90))] and run.director.baseline() == 0
+  expect run.peaks() is [(10, some(_)), (40..=50, some(90))] and run.director.baseline() == 0
 }
 
 test "a long bubble splits a peak, and the second part still ends" {
   run = run_of([0, 0, 50, 200, -500, 150, 60, 0])
-  expect run.spans() == [(10, 40), (40, 70)] and run.director.baseline() == 0
+  expect run.peaks() == [(10, 40), (40, 70)] and run.director.baseline() == 0
 }
 
 test "a signal that stays level down there is a step, and is followed" {
   run = run_of([0, 0, 50, 90, 40, -500, -500, -500, -500, -450, -500])
-  expect run.spans() == [(10, 50), (80, 100)] and run.director.baseline() == -500
+  expect run.peaks() == [(10, 50), (80, 100)] and run.director.baseline() == -500
 }
 
 test "the recovery from so long a dip is a step up, and is collected until drift could explain it" {
   run = run_of([0, 0, -100, -100, -100] + List.filled(100, 0), 100)
-  expect run.spans() is [(40, some(900..=1000))] and run.director.baseline() == 0
+  expect run.peaks() is [(40, some(900..=1000))] and run.director.baseline() == 0
 }
 
 test "after a long peak, even a dip that drift could explain is only a dip" {
   depth = each(8, 30, 200, 500)
   run = run_of([0, 0] + List.filled(200, 5000) + [-depth] + List.filled(6, 0), 100)
-  expect run.spans() == [(10, 2030)] and run.director.baseline() == 0
+  expect run.peaks() == [(10, 2030)] and run.director.baseline() == 0
 }
 
 test "after a long peak and a dip, even a compound that drift could explain is a peak" {
   run = run_of([0, 0] + List.filled(200, 5000) + [-500] + List.filled(20, 60) + [0, 0, 0], 100)
-  expect run.spans() == [(10, 2020), (2020, 2230)]
+  expect run.peaks() == [(10, 2020), (2020, 2230)]
 }
 
 test "a bubble doesn't keep a peak open if the solvent begins to rise under it" {
   signals = [0, 0] + List.filled(100, 5000) + [-500, 5000, 0, 0, 0]
   run = run_of(List.filled_by(signals.size, at => signals[at] + max(0, at - 2)), 100)
-  expect run.spans() == [(10, 1020), (1020, 1040)]
+  expect run.peaks() == [(10, 1020), (1020, 1040)]
 }
 
 // The dip's bottom is above where the solvent was before the peak, so it passes for the tail.
 test "nor does a shallow dip at the end of a long peak, on a solvent that was rising all along" {
   signals = List.filled(20, 0) + List.filled(100, 5000) + [-50] + List.filled(30, 0)
   run = run_of(List.filled_by(signals.size, at => signals[at] + at), 100)
-  expect run.spans() == [(190, 1200), (1200, 1380)]
+  expect run.peaks() == [(190, 1200), (1200, 1380)]
   expect run.director.baseline() is some(145..=150)  // It's within the noise of the solvent.
 }
 
@@ -157,37 +119,37 @@ test "once a peak has ended, a dip doesn't send a compound to waste on a solvent
   gap = each(3..8)
   above = List.filled(200, 5000) + List.filled(gap, 0) + [-500, 30, 60, 30] + List.filled(6, 0)
   run = run_of(List.filled_by(101, at => at) + above.map(signal => 100 + signal), 100)
-  expect run.spans() == [(1000, 3010), (3010 + 10 * gap, 3050 + 10 * gap)]
+  expect run.peaks() == [(1000, 3010), (3010 + 10 * gap, 3050 + 10 * gap)]
   expect run.director.map().peaks[1].collected == 40
 }
 
 test "nor is a small compound's level top taken for such a solvent, which would have risen by then" {
   above = List.filled(200, 5000) + [0] + List.filled(10, 60) + List.filled(6, 0)
   run = run_of(List.filled_by(101, at => at) + above.map(signal => 100 + signal), 100)
-  expect run.spans() == [(1000, 3010), (3010, 3120)]
+  expect run.peaks() == [(1000, 3010), (3010, 3120)]
 }
 
 test "a dip in a second peak doesn't bring back a falling solvent's level from before the first" {
   first = List.filled(100, 0) + List.filled(200, 5000) + [0, 0, 0]
   signals = first + [500, 900, -500, 30, 60, 30] + List.filled(4, 0)
   run = run_of(List.filled_by(signals.size, at => signals[at] - at), 100)
-  expect run.spans() == [(990, 3000), (3020, 3050), (3050, 3090)]
+  expect run.peaks() == [(990, 3000), (3020, 3050), (3050, 3090)]
 }
 
 // It comes back 20 above where it was expected, which could be a small compound.
 test "the recovery from a dip isn't collected for long if the solvent has turned to rising" {
   signals = List.filled_by(200, at => (at - 100).abs() + triangle(at, 110, 130, -1000))
-  expect run_of(signals, 100).spans() is [(1290, some(1300..=1500))]
+  expect run_of(signals, 100).peaks() is [(1290, some(1300..=1500))]
 }
 
 test "two dips with a short recovery between them aren't a step" {
-  expect run_of([0, 0, 0, -5, -16, -5, 0, -12, 0], 100).spans().is_empty()
+  expect run_of([0, 0, 0, -5, -16, -5, 0, -12, 0], 100).peaks().is_empty()
 }
 
 test "a compound right out of a second dip is caught from its first reading" {
   signals = [0, 0, 0, 31, 42, 53, 42, 31, 0, 0, -1, -12, -23, -34, -23, -12, -1, 0]
   run = run_of(signals + [-11, -22, -33, -22, -11, 34, 48, 34, 0], 100)
-  expect run.spans() == [(20, 80), (220, 260)]
+  expect run.peaks() == [(20, 80), (220, 260)]
 }
 
 test "tailing peaks on a drifting solvent, with no dip, end where their tails level off" {
@@ -201,7 +163,7 @@ test "tailing peaks on a drifting solvent, with no dip, end where their tails le
     }
   }
 
-  expect run_of(signals, 100).spans() == [(90, ends[0]), (590, ends[1]), (990, ends[2])]
+  expect run_of(signals, 100).peaks() == [(90, ends[0]), (590, ends[1]), (990, ends[2])]
 }
 
 type Gap = Int where 0 <= it <= 6
@@ -285,7 +247,7 @@ test "a step down of any size is followed, on a drifting solvent too" (lead: Gap
   signals += List.filled(30, -step)
 
   run = run_of(List.filled_by(signals.size, at => signals[at] + drift * at), 100)
-  expect run.spans().size == if before is none { 0 } else { 1 }
+  expect run.peaks().size == if before is none { 0 } else { 1 }
   expect run.director.baseline() == i32(drift * (signals.size - 1) - step)
 }
 
@@ -298,7 +260,7 @@ test "a dip of any depth between peaks changes no peak" (lead: Gap, depth: Depth
   after = List.filled(1 + gap, 0) + [5000, 9000, 4000] + List.filled(4, 0)
 
   run = run_of(before + [-depth] + after, max_drift)
-  expect run.spans() == run_of(before + [0] + after, max_drift).spans()
+  expect run.peaks() == run_of(before + [0] + after, max_drift).peaks()
 }
 
 // A dip that passes for a tail may be followed by a short peak of solvent, since a small compound

@@ -1,47 +1,46 @@
 // Checks that a valley between two compounds splits them, and that bubbles don't split one.
 
 import random
-import ./runs { Run, Setup, bells, demo, small }
+import ./runs { Run, Setup, demo }
 
-fn Run.overlaps(self) -> List<Bool> {
-  @director.map().peaks.map(found => found.peak.overlaps_previous)
+// Returns the demo's readings of bell curves, each with a center and a height.
+fn bells(compounds: [(Int, Int)]) -> List<Int> {
+  List.filled_by(400, index => {
+    var signal = 0.0
+    for (center, height) in compounds {
+      widths = F64(demo.interval * index - center) / 300.0
+      signal += F64(height) * (-0.5 * widths * widths).exp()
+    }
+
+    signal.floor().to_int() else panic("the signal isn't finite")
+  })
 }
 
 test "a valley splits two compounds, though the second passes the first's top before it stands out" {
-  var setup = small
-  setup.settings.detection.valley_depth = 6
-  setup.settings.detection.max_drift = 100
-
-  run = Run(setup, [0, 0, 12, 7, 1, 9, 13, 100, 500, 100, 0])
+  setup = Setup { valley_depth: 6, max_drift: 100 }
+  run = Run.through([0, 0, 12, 7, 1, 9, 13, 100, 500, 100, 0], setup)
   expect run.peaks() == [(10, 40), (40, 100)] and run.overlaps() == [false, true]
   expect run.tubes() == [(45, 75), (75, 135)]
 }
 
 test "a small bell and a large one after it get tubes of their own" {
-  var setup = demo
   settle_volume = each(1500, 400)
-  setup.settings.detection.threshold = 100
-  setup.settings.detection.settle_volume = settle_volume
-
-  run = Run(setup, bells([(4000, 140), (5400, 2000)]))
+  setup = Setup { ..demo, threshold: 100, settle_volume }
+  run = Run.through(bells([(4000, 140), (5400, 2000)]), setup)
   expect run.peaks() is [(3825, some(3975..=4487)), (4487..=5000, some(_))]
   if settle_volume == 1500 { expect run.peaks() is [(_, some(4487)), (4487, _)] }
   expect run.director.map().tubes.all(mapped => mapped.shares.size <= 1)
 }
 
-fn filtered_by(spike_width: Int) -> Setup {
-  var setup = small
-  setup.settings.spike_width = spike_width
-  setup
-}
-
 test "two bubbles beside a compound's top don't split it" {
-  run = Run(filtered_by(1), [0, 0, 0, 100, 200, 5000, 380, 400, 380, 5000, 200, 100, 0])
+  signals: List<Int> = [0, 0, 0, 100, 200, 5000, 380, 400, 380, 5000, 200, 100, 0]
+  run = Run.through(signals, Setup { spike_width: 1 })
   expect run.peaks() == [(20, 120)]
 }
 
 test "a real valley is still split" {
-  run = Run(filtered_by(1), [0, 0, 0, 100, 300, 300, 200, 100, 100, 200, 300, 300, 100, 0])
+  signals: List<Int> = [0, 0, 0, 100, 300, 300, 200, 100, 100, 200, 300, 300, 100, 0]
+  run = Run.through(signals, Setup { spike_width: 1 })
   expect run.peaks() == [(20, 75), (75, 130)]
 }
 
@@ -49,13 +48,13 @@ test "bubbles on a bell's flank don't split it" {
   var signals = bells([(4000, 2500)])
   signals[3600 / demo.interval] += 9000
   signals[3725 / demo.interval] -= 9000
-  expect Run(demo, signals).peaks().size == 1
+  expect Run.through(signals, demo).peaks().size == 1
 }
 
 test "nor do those on both sides of its top" {
   var signals = bells([(4000, 50_000)])
   for volume in [3900, 3925, 4050, 4075] { signals[volume / demo.interval] += 9000 }
-  expect Run(demo, signals).peaks().size == 1
+  expect Run.through(signals, demo).peaks().size == 1
 }
 
 type Width = Int where 1 <= it <= 3
@@ -75,10 +74,9 @@ fn with_bubbles(signals: [Int], spike_width: Width, edit rng: random.Rng) -> Lis
 
 // Runs these between stretches of solvent. No peak has time to end among them.
 fn run_with_bubbles(signals: [Int], spike_width: Width, edit rng: random.Rng) -> Run {
-  var setup = filtered_by(spike_width)
-  setup.settings.detection.settle_volume = 1000
+  setup = Setup { spike_width, settle_volume: 1000 }
   solvent = List.filled(3 * spike_width, 0)
-  Run(setup, with_bubbles(solvent + signals + solvent, spike_width, edit rng) + [0])
+  Run.through(with_bubbles(solvent + signals + solvent, spike_width, edit rng) + [0], setup)
 }
 
 type Flank = List<u8> where it.size <= 12
@@ -111,6 +109,6 @@ test "with no bubbles, a valley only has to be longer than a spike" {
   signals = List.filled(2 * spike_width + 1, 0) + top + floor + top
   middle = 10 * (signals.size - top.size) - 5 * (floor.size + 1)
 
-  run = Run(filtered_by(spike_width), signals + floor + top + [0])
+  run = Run.through(signals + floor + top + [0], Setup { spike_width })
   expect run.overlaps() == [false, true, true] and run.peaks()[1].0 == middle
 }
