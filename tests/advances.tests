@@ -1,53 +1,15 @@
 // Has the operator jump ahead in the gradient.
 
-import ../fractions { Director, Order, Settings }
+import ../fractions { Order }
 import ../src/choices { Mode }
-import ../src/collector { Place }
-import ../src/gradient { Blend, GradientPoint }
-import ../src/peaks { Detection }
-import ../src/routing { Plumbing }
+import ../src/gradient { Blend }
 import ../src/units { Volume, max_volume }
+import ./runs { Run, Setup, point }
 
-const settings = Settings {
-  plumbing: Plumbing { tubing_volume: 35, overrun_volume: 5 },
-  detection: Detection { threshold: 10, valley_depth: 20, max_drift: 0, settle_volume: 20 },
-  spike_width: 0,
-  max_unread_volume: 10,
-}
-
-fn point(volume: Volume, percent: Int) -> GradientPoint {
-  GradientPoint { volume, blend: 100 * percent }
-}
-
-const ramp: List<GradientPoint> = [point(0, 0), point(1000, 100)]
 const flat: List<Int> = [0]
 
 // This is found from 100 to 160 µL, and the blend is held from 110 to 180.
 const compound: List<Int> = List.filled(11, 0) + [50, 90, 100, 90, 40, 0]
-
-// The signals are 10 µL apart, and the last one repeats.
-type Run { director: Director, signals: List<Int>, pumped: Int = 0 }
-
-fn Run.new(signals: [Int], gradient: [GradientPoint] = ramp) -> Run {
-  var director = Director.new(settings, gradient)
-  director.load_rack(1, 99, 100)
-  Run { director, signals }
-}
-
-// Obeys every order until `volume` has been pumped, and any reading there has been reported.
-fn Run.pump_to(edit self, volume: Int) {
-  loop {
-    if @pumped % 10 == 0 {
-      @director.report_reading(i32(@signals[min(@pumped / 10, @signals.size - 1)]))
-    }
-
-    if @pumped == volume { return }
-    order = @director.order()
-    expect order.pump == :run
-    @pumped = min(order.until, volume)
-    @director.report_volume(@pumped)
-  }
-}
 
 fn Run.advance_at(edit self, pumped: Int, gradient_volume: Int) {
   @pump_to(pumped)
@@ -58,14 +20,6 @@ fn Run.advance_at(edit self, pumped: Int, gradient_volume: Int) {
 fn Run.gradient(self) -> (Volume, Blend) {
   order = @director.order()
   (order.gradient_volume, order.blend)
-}
-
-fn Run.tubes(self) -> List<(Volume, Volume)> {
-  @director.map().tubes.map(mapped => (mapped.tube.from, mapped.tube.to))
-}
-
-fn Run.peaks(self) -> List<(Volume, Volume?)> {
-  @director.map().peaks.map(found => (found.peak.start, found.peak.end))
 }
 
 test "the gradient jumps, and goes on from there" {
@@ -81,7 +35,7 @@ test "a compound after an advance is collected as ever, with the blend held" {
   run.advance_at(50, 500)
   run.pump_to(300)
   expect run.peaks() == [(100, 160)] and run.tubes() == [(135, 195)]
-  expect run.director.map().tubes[0].tube.place == Place { rack: 1, position: 1 }
+  expect run.places() == ["1-1"]
   expect run.gradient() == (680, 6800)
 }
 
@@ -95,7 +49,8 @@ test "an advance is in the gradient's volume, and may be less than has been pump
 }
 
 test "an advance needs no reading, and may land on a step or past the last point" {
-  var run = Run(flat, [point(0, 10), point(500, 20), point(500, 80), point(700, 90)])
+  setup = Setup { gradient: [point(0, 10), point(500, 20), point(500, 80), point(700, 90)] }
+  var run = Run(flat, setup)
   run.director.advance(500)
   expect run.director.order() is Order { blend: 8000, pump: :pause_for_reading, .. }
   run.advance_at(100, 5000)
@@ -166,7 +121,7 @@ test "an advance that would change the blend during a peak is refused until the 
 }
 
 test "one that keeps the blend is accepted during a peak, and the hold goes on" {
-  var run = Run(compound, [point(0, 10), point(500, 10), point(1000, 60)])
+  var run = Run(compound, Setup { gradient: [point(0, 10), point(500, 10), point(1000, 60)] })
   run.advance_at(130, 500)
   expect run.director.advance(501) fails :peak_holds_blend
   run.pump_to(180)

@@ -1,50 +1,10 @@
 // Has the operator choose what is collected, and how finely.
 
-import ../fractions { Director, Order, Settings }
+import ../fractions { Order }
 import ../src/choices { Choice, Mode }
 import ../src/collector { Place }
-import ../src/gradient { GradientPoint }
-import ../src/peaks { Detection }
-import ../src/routing { Plumbing }
 import ../src/units { Volume, max_volume }
-
-// The signals are 10 µL apart, and the last one repeats.
-type Run { director: Director, signals: List<Int>, pumped: Int = 0 }
-
-// With a `tube_count` of 0 there's no rack.
-fn Run.new(signals: [Int], tube_count: Int = 99, tubing_volume: Volume = 35) -> Run {
-  settings = Settings {
-    plumbing: Plumbing { tubing_volume, overrun_volume: 5 },
-    detection: Detection { threshold: 10, valley_depth: 20, max_drift: 0, settle_volume: 20 },
-    spike_width: 0,
-    max_unread_volume: 10,
-  }
-
-  var director = Director.new(settings, [GradientPoint { volume: 0, blend: 0 }])
-  if tube_count > 0 { director.load_rack(1, tube_count, 100) }
-  Run { director, signals }
-}
-
-// Obeys every order until `volume` has been pumped, and any reading there has been reported.
-fn Run.pump_to(edit self, volume: Int) {
-  loop {
-    if @pumped % 10 == 0 {
-      @director.report_reading(i32(@signals[min(@pumped / 10, @signals.size - 1)]))
-    }
-
-    if @pumped == volume { return }
-    order = @director.order()
-    expect order.pump == :run
-    @pumped = min(order.until, volume)
-    @director.report_volume(@pumped)
-  }
-}
-
-// Pumps on to `volume` in one go, whatever the order was.
-fn Run.overrun_to(edit self, volume: Int) {
-  @pumped = volume
-  @director.report_volume(volume)
-}
+import ./runs { Run, Setup }
 
 fn Run.choose_at(edit self, volume: Int, mode: Mode, peak_size: Int, gap_size: Int) {
   @pump_to(volume)
@@ -61,17 +21,9 @@ fn Run.expect_finished_at(edit self, volume: Int) {
   expect @director.order() is Order { pump: :finished, outlet: :waste, .. }
 }
 
-fn Run.tubes(self) -> List<(Volume, Volume)> {
-  @director.map().tubes.map(mapped => (mapped.tube.from, mapped.tube.to))
-}
-
 // Lists how many microliters of peaks each tube has.
 fn Run.shares(self) -> List<Int> {
   @director.map().tubes.map(mapped => mapped.shares.sum(share => share.volume))
-}
-
-fn Run.peaks(self) -> List<(Volume, Volume?)> {
-  @director.map().peaks.map(found => (found.peak.start, found.peak.end))
 }
 
 // Lists each peak's collected, wasted and skipped volumes.
@@ -83,8 +35,6 @@ fn Run.fates(self) -> List<(Int, Int, Int)> {
 fn Run.choices(self) -> List<(Volume, Int, Int)> {
   @director.map().choices.map(mapped => (mapped.choice.from, mapped.collected, mapped.wasted))
 }
-
-fn Run.gradient_volume(self) -> Volume { @director.order().gradient_volume }
 
 const flat: List<Int> = [0]
 
@@ -129,7 +79,7 @@ test "several choices can be in the tubing, and a repeated or replaced one start
 }
 
 fn with_front_skipped(tube_count: Int) -> Run {
-  var run = Run(one_peak, tube_count)
+  var run = Run(one_peak, Setup { tube_count })
   run.choose_at(0, :collect_none, 500, 500)
   run.choose_at(130, :collect_peaks, 500, 500)
   run
@@ -149,13 +99,13 @@ test "an overrun out of none loses more of the peak" {
   var run = with_front_skipped(99)
   run.pump_to(160)
   expect run.director.order() is Order { outlet: :waste, until: 165, .. }
-  run.overrun_to(170)
+  run.force_to(170)
   run.pump_to(300)
   expect run.tubes() == [(170, 195)] and run.fates() == [(25, 35, 30)]
 }
 
 test "a gap with no tube pauses the pump, and is flushed out when the run is ended" {
-  var run = Run(flat, tube_count: 2)
+  var run = Run(flat, Setup { tube_count: 2 })
   run.choose_at(0, :collect_all, 500, 60)
   run.pump_to(155)
   order = run.director.order()
@@ -167,13 +117,12 @@ test "a gap with no tube pauses the pump, and is flushed out when the run is end
   run.finish_at(220)  // A second `finish` takes in no more liquid.
   run.expect_finished_at(235)
   expect run.tubes() == [(35, 95), (95, 155), (155, 215), (215, 235)]
-  expect run.director.map().tubes.map(used => (used.tube.place.rack, used.tube.place.position))
-    == [(1, 1), (1, 2), (2, 1), (2, 2)]
+  expect run.places() == ["1-1", "1-2", "2-1", "2-2"]
   expect run.gradient_volume() == 200 and run.director.map().waste == 35
 }
 
 test "under all, a tubing that's too short loses none of a peak" {
-  var run = Run(one_peak, tubing_volume: 5)
+  var run = Run(one_peak, Setup { tubing_volume: 5 })
   run.choose_at(0, :collect_all, 500, 500)
   run.pump_to(300)
   expect run.tubes() == [(5, 100), (100, 110), (110, 180), (180, 275), (275, 300)]
@@ -202,12 +151,12 @@ test "a run that's ended doesn't wait for the part of a peak that's under none" 
 }
 
 test "nor for a choice of all that no liquid came under" {
-  var run = Run(flat, tube_count: 0)
+  var run = Run(flat, Setup { tube_count: 0 })
   ended_at = each(0, 50)
   run.choose_at(ended_at, :collect_all, 500, 500)
   run.director.finish()
   run.expect_finished_at(ended_at)
-  run.overrun_to(200)
+  run.force_to(200)
   run.expect_finished_at(200)
 }
 

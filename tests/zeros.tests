@@ -1,69 +1,19 @@
 // Has the operator zero the baseline in the middle of a run.
 
-import ../fractions { Director, Order, Settings }
-import ../src/gradient { GradientPoint }
-import ../src/peaks { Detection }
-import ../src/routing { Plumbing }
-import ../src/units { Volume }
+import ../fractions { Order }
+import ./runs { Run, Setup }
 
-const settings = Settings {
-  plumbing: Plumbing { tubing_volume: 35, overrun_volume: 5 },
-  detection: Detection { threshold: 10, valley_depth: 20, max_drift: 0, settle_volume: 20 },
-  spike_width: 0,
-  max_unread_volume: 10,
-}
-
-const filtered = Settings { ..settings, spike_width: 1 }
-
-// The signals are 10 µL apart, and the last one repeats.
-type Run { director: Director, settings: Settings, signals: List<Int>, pumped: Int = 0 }
-
-fn Run.new(
-  signals: [Int],
-  chosen: Settings = settings,
-  tube_count: Int = 99,
-  capacity: Int = 100,
-) -> Run {
-  var director = Director.new(chosen, [GradientPoint { volume: 0, blend: 0 }])
-  director.load_rack(1, tube_count, capacity)
-  Run { director, settings: chosen, signals }
-}
-
-// Obeys every order until `volume` has been pumped, and any reading there has been reported.
-fn Run.pump_to(edit self, volume: Int) {
-  loop {
-    if @pumped % 10 == 0 {
-      @director.report_reading(i32(@signals[min(@pumped / 10, @signals.size - 1)]))
-    }
-
-    if @pumped == volume { return }
-    order = @director.order()
-    expect order.pump == :run
-    @pumped = min(order.until, volume)
-    @director.report_volume(@pumped)
-  }
-}
+const filtered = Setup { spike_width: 1 }
 
 fn Run.zero_at(edit self, volume: Int) {
   @pump_to(volume)
   @director.zero()
 }
 
-// Lists each peak's start and end, and whether a zero ended it.
-fn Run.peaks(self) -> List<(Volume, Volume?, Bool)> {
-  @director.map().peaks.map(found => {
-    (found.peak.start, found.peak.end, found.peak.was_ended_by_zero)
-  })
+// Lists whether a zero ended each peak.
+fn Run.zeroed(self) -> List<Bool> {
+  @director.map().peaks.map(found => found.peak.was_ended_by_zero)
 }
-
-fn Run.tubes(self) -> List<Text> {
-  @director.map().tubes.map(mapped => {
-    tube = mapped.tube
-    "{tube.place.rack}-{tube.place.position}: {tube.from} to {tube.to}"
-  })
-}
-
-fn Run.gradient_volume(self) -> Volume { @director.order().gradient_volume }
 
 const step_up: List<Int> = [0, 0, 0, 100]
 
@@ -73,14 +23,16 @@ test "a zero ends a step up, and a second one changes nothing" {
   expect run.director.baseline() == 100 and not run.director.order().is_blend_held
 
   run.pump_to(300)
-  expect run.peaks() == [(20, 100, true)] and run.tubes() == ["1-1: 55 to 135"]
+  expect run.peaks() == [(20, 100)] and run.zeroed() == [true]
+  expect run.tubes() == [(55, 135)] and run.places() == ["1-1"]
   expect run.director.map().waste == 220 and run.gradient_volume() == 230
 }
 
 test "with no zero, the step is collected for good" {
   var run = Run(step_up)
   run.pump_to(300)
-  expect run.peaks() == [(20, none, false)] and run.tubes().size == 3
+  expect run.peaks() == [(20, none)] and run.zeroed() == [false]
+  expect run.tubes().size == 3
   expect run.gradient_volume() == 30
 }
 
@@ -88,9 +40,10 @@ test "a compound after a zero is measured from the new baseline" {
   var run = Run([0, 0, 0] + List.filled(12, 100) + [150, 190, 140, 100])
   run.zero_at(100)
   run.pump_to(300)
-  expect run.peaks() == [(20, 100, true), (140, 180, false)]
+  expect run.peaks() == [(20, 100), (140, 180)] and run.zeroed() == [true, false]
   expect not run.director.map().peaks[1].peak.overlaps_previous
-  expect run.tubes() == ["1-1: 55 to 135", "1-2: 175 to 215"] and run.gradient_volume() == 180
+  expect run.tubes() == [(55, 135), (175, 215)] and run.places() == ["1-1", "1-2"]
+  expect run.gradient_volume() == 180
 }
 
 test "a zero ends the recovery from a dip with a flat bottom" {
@@ -101,7 +54,8 @@ test "a zero ends the recovery from a dip with a flat bottom" {
   expect run.director.baseline() == 0
 
   run.pump_to(300)
-  expect run.peaks() == [(60, 120, true)] and run.tubes() == ["1-1: 95 to 155"]
+  expect run.peaks() == [(60, 120)] and run.zeroed() == [true]
+  expect run.tubes() == [(95, 155)] and run.places() == ["1-1"]
   expect run.gradient_volume() == 250
 }
 
@@ -111,7 +65,8 @@ test "a zero takes the filtered reading, and not a bubble that has just come" {
   expect run.director.baseline() == 100
 
   run.pump_to(300)
-  expect run.peaks() == [(20, 90, true)] and run.tubes() == ["1-1: 55 to 125"]
+  expect run.peaks() == [(20, 90)] and run.zeroed() == [true]
+  expect run.tubes() == [(55, 125)] and run.places() == ["1-1"]
   expect run.gradient_volume() == 240
 }
 
@@ -123,7 +78,8 @@ test "a zero lowers the baseline at once, which shows a compound after a step do
   expect run.director.baseline() == -100
 
   run.pump_to(300)
-  expect run.peaks() == [(40, 80, false)] and run.tubes() == ["1-1: 75 to 115"]
+  expect run.peaks() == [(40, 80)] and run.zeroed() == [false]
+  expect run.tubes() == [(75, 115)] and run.places() == ["1-1"]
 }
 
 test "with no zero, that compound passes for part of a dip" {
@@ -133,7 +89,7 @@ test "with no zero, that compound passes for part of a dip" {
 }
 
 test "after a zero, the pump still waits for a tube for what's in the tubing" {
-  var run = Run(step_up, tube_count: 1, capacity: 40)
+  var run = Run(step_up, Setup { tube_count: 1, capacity: 40 })
   run.pump_to(90)
   expect run.director.order().pump == :pause_for_tubes
   run.director.zero()
@@ -141,7 +97,8 @@ test "after a zero, the pump still waits for a tube for what's in the tubing" {
 
   run.director.load_rack(2, 99, 100)
   run.pump_to(300)
-  expect run.peaks() == [(20, 90, true)] and run.tubes() == ["1-1: 55 to 90", "2-1: 90 to 125"]
+  expect run.peaks() == [(20, 90)] and run.zeroed() == [true]
+  expect run.tubes() == [(55, 90), (90, 125)] and run.places() == ["1-1", "2-1"]
   expect run.director.map().peaks.map(found => (found.collected, found.wasted)) == [(70, 0)]
 }
 
@@ -149,7 +106,8 @@ test "a zero on a real compound sends the rest of it to waste" {
   var run = Run([0, 0, 50, 90, 40, 0])
   run.zero_at(30)
   run.pump_to(300)
-  expect run.peaks() == [(10, 30, true)] and run.tubes() == ["1-1: 45 to 65"]
+  expect run.peaks() == [(10, 30)] and run.zeroed() == [true]
+  expect run.tubes() == [(45, 65)] and run.places() == ["1-1"]
   expect run.director.map().waste == 280
   expect run.director.baseline() == 0 and run.gradient_volume() == 290
 }
@@ -157,13 +115,13 @@ test "a zero on a real compound sends the rest of it to waste" {
 test "a zero doesn't end a pause for a reading, or stand in for the one that's due" {
   var run = Run(step_up)
   run.pump_to(100)
-  run.director.report_volume(110)
+  run.force_to(110)
   run.director.zero()
   expect run.director.order() is Order { pump: :pause_for_reading, is_blend_held: false, .. }
 
   run.director.report_reading(150)
   expect run.director.order().pump == :run
-  expect run.peaks() == [(20, 100, true), (100, none, false)]
+  expect run.peaks() == [(20, 100), (100, none)] and run.zeroed() == [true, false]
 }
 
 test "a zero is refused until a filtered reading has come" {
@@ -210,9 +168,9 @@ fn signals_of(stretches: [Stretch], start: Int) -> List<Int> {
 
 // Returns a run that has just read the last of these stretches, with its filter full.
 fn run_through(stretches: [Stretch], spike_width: Width) -> Run {
-  detection = Detection { ..settings.detection, max_drift: each(0, 100, 1000) }
+  setup = Setup { max_drift: each(0, 100, 1000), spike_width, tube_count: 1_000_000 }
   signals = List.filled(2 * spike_width + 1, 0) + signals_of(stretches, 0)
-  var run = Run(signals, Settings { ..settings, detection, spike_width }, tube_count: 1_000_000)
+  var run = Run(signals, setup)
   run.pump_to(10 * (signals.size - 1))
   run
 }
@@ -225,10 +183,12 @@ test "whatever came before, solvent at the zeroed level goes to waste, and the g
   var run = run_through(before, spike_width)
   zeroed_at = run.pumped
   run.zero_at(zeroed_at + 10 * spike_width)
-  (peaks, held_volume) = (run.peaks(), run.pumped - run.gradient_volume())
+  (peaks, zeroed) = (run.peaks(), run.zeroed())
+  held_volume = run.pumped - run.gradient_volume()
 
   run.pump_to(zeroed_at + 500)
-  expect run.peaks() == peaks and run.gradient_volume() == run.pumped - held_volume
+  expect run.peaks() == peaks and run.zeroed() == zeroed
+  expect run.gradient_volume() == run.pumped - held_volume
   expect run.director.map().tubes.all(mapped => mapped.tube.to <= zeroed_at + 35)
 }
 
@@ -237,10 +197,11 @@ test "a zero changes no tube and no peak that has ended, and a second one change
   spike_width: Width,
 ) {
   var run = run_through(before, spike_width)
-  (tubes, was) = (run.tubes(), run.director.map())
+  (tubes, places, was) = (run.tubes(), run.places(), run.director.map())
   run.director.zero()
   now = run.director.map()
-  expect run.tubes() == tubes and now.waste == was.waste and now.peaks.size == was.peaks.size
+  expect run.tubes() == tubes and run.places() == places
+  expect now.waste == was.waste and now.peaks.size == was.peaks.size
   for index, found in was.peaks {
     if found.peak.end is not none { expect now.peaks[index] == found }
     expect now.peaks[index].peak.was_ended_by_zero == (found.peak.end is none)
@@ -264,9 +225,8 @@ test "after a zero, peaks are found as in a run whose first filtered reading was
   // This run gets its first reading so late that it has only just filled its filter by now.
   first = run.signals.size - 1
   run.signals += signals_of(after, run.signals[first])
-  var fresh = Run(run.signals, run.settings, tube_count: 1_000_000)
-  fresh.pumped = run.pumped - 20 * spike_width
-  fresh.director.report_volume(fresh.pumped)
+  var fresh = Run(run.signals, run.setup)
+  fresh.force_to(run.pumped - 20 * spike_width)
 
   for index in first..run.signals.size {
     run.pump_to(10 * index)
