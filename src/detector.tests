@@ -1,4 +1,4 @@
-const detection = Detection { threshold: 10, valley_depth: 20, max_drift: 0, settle_volume: 20 }
+import ./fixtures { detection }
 
 // Reads signals that are 10 µL apart, each of them `times` times.
 fn detector_after(signals: [Signal], times: Int = 1) -> Detector {

@@ -1,4 +1,4 @@
-const detection = Detection { threshold: 10, valley_depth: 20, max_drift: 0, settle_volume: 20 }
+import ./fixtures { detection }
 
 // Reads a signal 10 µL after the last. With no spike filter, each is its own floor.
 fn PeakFinder.read_next(edit self, signal: Int) {

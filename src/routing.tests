@@ -1,13 +1,9 @@
 import ./choices { Choice }
 import ./collector { Rack }
-import ./units { Reading }
+import ./fixtures { peak }
 
 const plumbing = Plumbing { tubing_volume: 30, overrun_volume: 5 }
 const only_peaks = Choices.new()
-
-fn peak(start: Volume, end: Volume?) -> Peak {
-  Peak { start, end, top: Reading { volume: start + 1, signal: 100 } }
-}
 
 fn with_tubes(tube_count: Int) -> Collector {
   var collector = Collector.new()

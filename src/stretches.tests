@@ -1,9 +1,5 @@
 import ./choices { Choice, Mode }
-import ./units { Reading }
-
-fn peak(start: Volume, end: Volume?) -> Peak {
-  Peak { start, end, top: Reading { volume: start + 1, signal: 100 } }
-}
+import ./fixtures { peak }
 
 // Each choice has a peak size of 20 and a gap size of 70.
 fn chosen(modes: [(Volume, Mode)]) -> Choices {

@@ -1,10 +1,6 @@
 import ./choices { Mode }
 import ./collector { Rack }
-import ./units { Reading }
-
-fn peak(start: Volume, end: Volume?) -> Peak {
-  Peak { start, end, top: Reading { volume: start + 1, signal: 100 } }
-}
+import ./fixtures { peak }
 
 // Maps a run with 30 µL of tubing, whose tubes hold 100 µL and were filled over these spans.
 fn map_of(
