@@ -154,6 +154,6 @@ test "a zero in a valley forgets it, so the next peak doesn't overlap" {
     == [(0, 20, false, true), (20, none, false, false)]
 }
 
-test "a zero forgets a dip, and the level from before it" {
+test "a zero forgets a dip, and where the solvent was before it" {
   expect zeroed_between([0, 0, -100], [-100, -60]).peaks.map(peak => peak.start) == [30]
 }

@@ -305,7 +305,10 @@ test "the map agrees with every microliter" (tubing: Small, is_filtered: Bool, s
   }
 }
 
-test "and so it does in a long run through many racks" (tubing: Small, seed: u32) {
+test "the map agrees with every microliter in a long run through many racks" (
+  tubing: Small,
+  seed: u32,
+) {
   var lab = Lab(7 * tubing, 0), rng = random.new(seed)
   has_zeros = each(false, true)
   for step in 1..=60 {
@@ -318,7 +321,10 @@ test "and so it does in a long run through many racks" (tubing: Small, seed: u32
   lab.check(lab.director.map(), 7 * tubing)
 }
 
-test "and in a run with many choices, which is ended and flushed" (tubing: Small, seed: u32) {
+test "the map agrees with every microliter after many choices and a flush" (
+  tubing: Small,
+  seed: u32,
+) {
   var lab = Lab(7 * tubing, 0), rng = random.new(seed), racks = 0
   ended_at = 50 + rng.below(100)
   while lab.director.order().pump is not :finished {

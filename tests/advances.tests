@@ -22,7 +22,7 @@ fn Run.gradient(self) -> (Volume, Blend) {
   (order.gradient_volume, order.blend)
 }
 
-test "the gradient jumps, and goes on from there" {
+test "at an advance the gradient jumps, and goes on from there" {
   var run = Run(flat)
   run.advance_at(100, 600)
   expect run.gradient() == (600, 6000)
@@ -120,7 +120,7 @@ test "an advance that would change the blend during a peak is refused until the 
   expect run.gradient() == (600, 6000)
 }
 
-test "one that keeps the blend is accepted during a peak, and the hold goes on" {
+test "an advance that keeps the blend is accepted during a peak, and the hold goes on" {
   var run = Run(compound, Setup { gradient: [point(0, 10), point(500, 10), point(1000, 60)] })
   run.advance_at(130, 500)
   expect run.director.advance(501) fails :peak_holds_blend

@@ -150,7 +150,7 @@ test "a run that's ended doesn't wait for the part of a peak that's under none" 
   expect run.fates() == [(40, 0, 0)]
 }
 
-test "nor for a choice of all that no liquid came under" {
+test "a run that's ended doesn't wait for a choice of all that no liquid came under" {
   var run = Run(flat, Setup { tube_count: 0 })
   ended_at = each(0, 50)
   run.choose_at(ended_at, :collect_all, 500, 500)

@@ -195,7 +195,7 @@ test "a tailing compound is one peak, which goes on until its tail is level" (se
   expect_tails_collected(seed)
 }
 
-test "and so it is when the tail is so low that its last few percent pass for drift" {
+test "a tailing compound is one peak, though the last few percent of its tail pass for drift" {
   expect_tails_collected(each(16, 1268))
 }
 
@@ -224,7 +224,9 @@ test "a small compound on a large one's tail is split from it" (seed: u32) {
   expect_split_from_tail(seed)
 }
 
-test "and so it is when the valley's floor is level" { expect_split_from_tail(51_205) }
+test "a small compound is split from a large one's tail when the valley's floor is level" {
+  expect_split_from_tail(51_205)
+}
 
 fn expect_flat_tops_kept(seed: u32, conditions: Conditions = Conditions {}) {
   var rng = random.new(seed)
@@ -280,12 +282,12 @@ test "a dip before or after each compound makes no difference" (seed: u32) {
   expect_separated_despite_dips(seed)
 }
 
-test "nor does it when the solvent rises about as fast as it may" {
+test "dips beside compounds make no difference when the solvent rises about as fast as it may" {
   expect_separated_despite_dips(each(229_519_650, 229_521_942))
 }
 
 // The baseline lags behind such a solvent, and few of the drawn runs have one.
-test "nor in many runs at the very limit of drift" {
+test "dips beside compounds make no difference in many runs at the very limit of drift" {
   expect_separated_despite_dips(u32(each(0..150)), Conditions { drift: each(30, -30) })
 }
 
@@ -300,7 +302,7 @@ test "a solvent that follows the blend uses no tubes" (seed: u32, dwell_volume: 
   expect purify([], edit rng, Conditions { dwell_volume }).tubes.is_empty()
 }
 
-test "peaks of every shape are found though it stands still during holds" (
+test "peaks of every shape are found on a solvent that stands still during holds" (
   seed: u32,
   dwell_volume: Dwell,
 ) {
@@ -311,7 +313,7 @@ test "peaks of every shape are found though it stands still during holds" (
   expect_flat_tops_kept(seed, conditions)
 }
 
-test "and dips beside them make no difference" (seed: u32) {
+test "dips beside compounds make no difference on a solvent that follows the blend" (seed: u32) {
   expect_separated_despite_dips(seed, Conditions { dwell_volume: each(0, 1000) })
 }
 
@@ -372,8 +374,11 @@ test "after a long peak and a dip, a compound that drift can't explain is a peak
   expect small.amount_in_peak(map, 1) >= 0.9 * small.amount(0, run_volume)
 }
 
-// It reads just like a solvent that came back at another level, so it may join the peak before.
-test "and one that drift could explain is still collected" (seed: u32, dwell_volume: Dwell?) {
+// Such a compound reads just like a solvent that came back higher, so it may join the peak before.
+test "after a long peak and a dip, a compound that drift could explain is still collected" (
+  seed: u32,
+  dwell_volume: Dwell?,
+) {
   (small, map) = purify_after_long_peak(seed, dwell_volume, 200)
   var collected = 0.0
   for mapped in map.tubes { collected += small.amount(mapped.tube.from, mapped.tube.to) }

@@ -49,22 +49,22 @@ test "the recovery from a dip right after a peak isn't a peak" {
   expect run.peaks() is [(10, some(50..=80))] and run.director.baseline() == 0
 }
 
-test "nor is it before the peak is known to have ended" {
+test "the recovery from a dip isn't a peak before the last one is known to have ended" {
   run = run_of([0, 0, 50, 90, 40, 0, -200, -500, -200, 0])
   expect run.peaks() is [(10, some(50..=90))] and run.director.baseline() == 0
 }
 
-test "nor is it between peaks" {
+test "the recovery from a dip between peaks isn't a peak" {
   run = run_of([0, 0, -200, -500, -200, 0])
   expect run.peaks().is_empty() and run.director.baseline() == 0
 }
 
-test "nor is it when the dip's first reading completes a level stretch" {
+test "the recovery from a dip whose first reading completes a level stretch isn't a peak" {
   run = run_of([0, 0, 0, 0, -24, 0], 1000)
   expect run.peaks().is_empty() and run.director.baseline() == 0
 }
 
-test "such a dip doesn't leave the baseline so low that the next peak never ends" {
+test "a shallow dip doesn't leave the baseline so low that the next peak never ends" {
   run = run_of([0, 0, -3, 0, -8, 0, 0, 50, 90, 40, 0])
   expect run.peaks() == [(60, 100)]
 }
@@ -79,12 +79,12 @@ test "a long bubble splits a peak, and the second part still ends" {
   expect run.peaks() == [(10, 40), (40, 70)] and run.director.baseline() == 0
 }
 
-test "a signal that stays level down there is a step, and is followed" {
+test "a signal that stays level below the baseline is a step down, and is followed" {
   run = run_of([0, 0, 50, 90, 40, -500, -500, -500, -500, -450, -500])
   expect run.peaks() == [(10, 50), (80, 100)] and run.director.baseline() == -500
 }
 
-test "the recovery from so long a dip is a step up, and is collected until drift could explain it" {
+test "the recovery from a level dip is a step up, and is collected until drift could explain it" {
   run = run_of([0, 0, -100, -100, -100] + List.filled(100, 0), 100)
   expect run.peaks() is [(40, some(900..=1000))] and run.director.baseline() == 0
 }
@@ -107,14 +107,14 @@ test "a bubble doesn't keep a peak open if the solvent begins to rise under it" 
 }
 
 // The dip's bottom is above where the solvent was before the peak, so it passes for the tail.
-test "nor does a shallow dip at the end of a long peak, on a solvent that was rising all along" {
+test "a shallow dip at the end of a long peak on a rising solvent doesn't keep a peak open" {
   signals = List.filled(20, 0) + List.filled(100, 5000) + [-50] + List.filled(30, 0)
   run = run_of(List.filled_by(signals.size, at => signals[at] + at), 100)
   expect run.peaks() == [(190, 1200), (1200, 1380)]
   expect run.director.baseline() is some(145..=150)  // It's within the noise of the solvent.
 }
 
-// It rises with the gradient, so the hold under the long peak keeps it at 100.
+// The solvent rises with the gradient, so the hold under the long peak keeps it at 100.
 test "once a peak has ended, a dip doesn't send a compound to waste on a solvent that stood still" {
   gap = each(3..8)
   above = List.filled(200, 5000) + List.filled(gap, 0) + [-500, 30, 60, 30] + List.filled(6, 0)
@@ -123,20 +123,20 @@ test "once a peak has ended, a dip doesn't send a compound to waste on a solvent
   expect run.director.map().peaks[1].collected == 40
 }
 
-test "nor is a small compound's level top taken for such a solvent, which would have risen by then" {
+test "a small compound's level top isn't taken for a solvent that went on rising under a peak" {
   above = List.filled(200, 5000) + [0] + List.filled(10, 60) + List.filled(6, 0)
   run = run_of(List.filled_by(101, at => at) + above.map(signal => 100 + signal), 100)
   expect run.peaks() == [(1000, 3010), (3010, 3120)]
 }
 
-test "a dip in a second peak doesn't bring back a falling solvent's level from before the first" {
+test "a dip in a second peak doesn't bring back a falling solvent's signal from before the first" {
   first = List.filled(100, 0) + List.filled(200, 5000) + [0, 0, 0]
   signals = first + [500, 900, -500, 30, 60, 30] + List.filled(4, 0)
   run = run_of(List.filled_by(signals.size, at => signals[at] - at), 100)
   expect run.peaks() == [(990, 3000), (3020, 3050), (3050, 3090)]
 }
 
-// It comes back 20 above where it was expected, which could be a small compound.
+// The solvent comes back 20 above where it was expected, which could be a small compound.
 test "the recovery from a dip isn't collected for long if the solvent has turned to rising" {
   signals = List.filled_by(200, at => (at - 100).abs() + triangle(at, 110, 130, -1000))
   expect run_of(signals, 100).peaks() is [(1290, some(1300..=1500))]
@@ -231,12 +231,12 @@ test "wherever a dip comes, the compounds are the only peaks" (trace: Trace) {
   trace.expect_separated(max_drift: 0, drift: 0, scale: 1)
 }
 
-test "and so they are when drift is allowed" (trace: Trace) {
+test "wherever a dip comes, the compounds are the only peaks when drift is allowed" (trace: Trace) {
   trace.expect_separated(max_drift: 100, drift: 0, scale: 1)
 }
 
 // The signals are larger here, since a small dip or compound could be the solvent's own drift.
-test "and when the solvent drifts as fast as it may" (trace: Trace) {
+test "wherever a dip comes, the compounds are the only peaks at the full drift" (trace: Trace) {
   trace.expect_separated(max_drift: 100, drift: each(1, -1), scale: 100)
 }
 
@@ -265,7 +265,7 @@ test "a dip of any depth between peaks changes no peak" (lead: Gap, depth: Depth
 
 // A dip that passes for a tail may be followed by a short peak of solvent, since a small compound
 // would begin the same way. It has to end at a rate of half the threshold in each settling volume.
-test "wherever it comes, the gradient soon moves on, and the next compound is a peak of its own" (
+test "after a dip of any depth, the gradient soon moves on, and the next compound is its own peak" (
   lead: Gap,
   length: Length,
   gap: Gap,
@@ -286,7 +286,7 @@ test "wherever it comes, the gradient soon moves on, and the next compound is a 
 
 // A recovery that's higher than expected may be collected too, for about as long as the solvent was
 // hidden.
-test "and so it does when the solvent changes its drift" (
+test "after a dip on a solvent that changes its drift, the next compound is a peak of its own" (
   lead: Length,
   before: Swing?,
   gap: Gap,

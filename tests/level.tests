@@ -10,7 +10,7 @@ test "a step down is followed though the reading before it was nearly as low" {
   expect run.peaks() == [(310, 350)] and run.director.map().peaks[0].wasted == 0
 }
 
-test "and so it is with a short settling volume" {
+test "a short settling volume finds a step down, though the reading before was nearly as low" {
   run = Run.through([0, 0, 0, -494, -499, -500, -500, -450, -300, -450, -500])
   expect run.peaks() == [(60, 100)] and run.tubes() == [(95, 135)]
 }
@@ -48,7 +48,10 @@ test "whatever came just before, a level stretch below the baseline is a step do
   expect_level(each([0, 0], [0, 900]), before.first_items(stretch.size - 1), stretch, -500)
 }
 
-test "and one at the baseline ends a peak" (before: Offsets, stretch: Stretch) {
+test "whatever came just before, a level stretch at the baseline ends a peak" (
+  before: Offsets,
+  stretch: Stretch,
+) {
   expect_level([0, 900], before.map(offset => offset.abs()), stretch, 0)
 }
 

@@ -16,7 +16,7 @@ fn bells(compounds: [(Int, Int)]) -> List<Int> {
   })
 }
 
-test "a valley splits two compounds, though the second passes the first's top before it stands out" {
+test "a valley splits two compounds, though the second tops the first before it stands out" {
   setup = Setup { valley_depth: 6, max_drift: 100 }
   run = Run.through([0, 0, 12, 7, 1, 9, 13, 100, 500, 100, 0], setup)
   expect run.peaks() == [(10, 40), (40, 100)] and run.overlaps() == [false, true]
@@ -38,7 +38,7 @@ test "two bubbles beside a compound's top don't split it" {
   expect run.peaks() == [(20, 120)]
 }
 
-test "a real valley is still split" {
+test "a real valley splits two compounds when spikes are filtered" {
   signals: List<Int> = [0, 0, 0, 100, 300, 300, 200, 100, 100, 200, 300, 300, 100, 0]
   run = Run.through(signals, Setup { spike_width: 1 })
   expect run.peaks() == [(20, 75), (75, 130)]
@@ -51,7 +51,7 @@ test "bubbles on a bell's flank don't split it" {
   expect Run.through(signals, demo).peaks().size == 1
 }
 
-test "nor do those on both sides of its top" {
+test "bubbles on both sides of a bell's top don't split it" {
   var signals = bells([(4000, 50_000)])
   for volume in [3900, 3925, 4050, 4075] { signals[volume / demo.interval] += 9000 }
   expect Run.through(signals, demo).peaks().size == 1
@@ -94,7 +94,7 @@ test "no bubbles within the spike width split a compound of any shape" (
   }
 }
 
-test "nor do they hide a long valley" (spike_width: Width, seed: u32) {
+test "no bubbles within the spike width hide a long valley" (spike_width: Width, seed: u32) {
   var rng = random.new(seed)
   (top, floor) = (List.filled(2 * spike_width + 1, 300), List.filled(6 * spike_width, 280))
   for _ in 0..20 {

@@ -28,7 +28,7 @@ test "a zero ends a step up, and a second one changes nothing" {
   expect run.director.map().waste == 220 and run.gradient_volume() == 230
 }
 
-test "with no zero, the step is collected for good" {
+test "with no zero, a step up is collected for good" {
   var run = Run(step_up)
   run.pump_to(300)
   expect run.peaks() == [(20, none)] and run.zeroed() == [false]
@@ -82,7 +82,7 @@ test "a zero lowers the baseline at once, which shows a compound after a step do
   expect run.tubes() == [(75, 115)] and run.places() == ["1-1"]
 }
 
-test "with no zero, that compound passes for part of a dip" {
+test "with no zero, a compound right after a step down passes for part of a dip" {
   var run = Run(low_compound)
   run.pump_to(300)
   expect run.peaks().is_empty()
@@ -137,7 +137,7 @@ test "a zero is refused until a filtered reading has come" {
   run.zero_at(20)
 }
 
-test "and after `finish`, whether or not one has come" {
+test "a zero is refused after `finish`, whether or not a filtered reading has come" {
   var run = Run(each(step_up[..1], step_up[..]), filtered)
   run.pump_to(each(0, 10, 20, 100))
   run.director.finish()
@@ -175,7 +175,7 @@ fn run_through(stretches: [Stretch], spike_width: Width) -> Run {
   run
 }
 
-test "whatever came before, solvent at the zeroed level goes to waste, and the gradient moves on" (
+test "whatever came before, solvent at the zeroed signal goes to waste, and the gradient moves on" (
   before: List<Stretch>,
   spike_width: Width,
 ) {
