@@ -4,9 +4,10 @@
 
 import ./src/choices { Choice, Choices, Mode }
 import ./src/collector { Collector, Outlet, Rack, Tube }
+import ./src/detection { Detection }
 import ./src/detector { Detector }
 import ./src/gradient { BadGradient, Blend, Gradient, GradientPoint, are_sorted }
-import ./src/peaks { Detection, Peak, are_kept, have_same_zeros }
+import ./src/peaks { Peak, are_kept, have_same_zeros }
 import ./src/routing { Plumbing, Route, route }
 import ./src/spikes { SpikeWidth }
 import ./src/stretches { are_alike, is_collected, is_in_peak, last_collected_before, size_for }

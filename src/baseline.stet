@@ -72,9 +72,3 @@ pub fn drift_between(first: Reading, last: Reading) -> Int {
   if last.volume <= first.volume { return 0 }
   (Int(last.signal) - first.signal) * parts_per_unit / (last.volume - first.volume)
 }
-
-// Returns whether `noise` and drift are enough to explain the change between two readings.
-pub fn is_level(first: Reading, last: Reading, noise: Int, max_drift: Drift) -> Bool {
-  change = (Int(last.signal) - first.signal).abs()
-  (i128(change) - noise) * parts_per_unit <= i128(max_drift) * (last.volume - first.volume)
-}

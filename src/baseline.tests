@@ -27,12 +27,6 @@ test "the widest swing over the longest distance doesn't overflow" {
   expect baseline.signal() == 2_147_483_647
 }
 
-test "a change is level if noise and drift explain it" {
-  (first, sign) = (Reading { volume: 1000, signal: 0 }, each(1, -1))
-  expect is_level(first, Reading { volume: 3000, signal: i32(sign * 25) }, 5, 10)
-  expect not is_level(first, Reading { volume: 3000, signal: i32(sign * 26) }, 5, 10)
-}
-
 test "the baseline is raised to a higher signal, and not to a lower one" {
   var baseline = Baseline.at(100)
   baseline.raise_to(99)

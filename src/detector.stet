@@ -1,6 +1,7 @@
 // Turns the detector's raw readings into peaks.
 
-import ./peaks { Detection, Peak, PeakFinder, are_in_order, are_kept }
+import ./detection { Detection }
+import ./peaks { Peak, PeakFinder, are_in_order, are_kept }
 import ./spikes { SpikeFilter, SpikeWidth }
 import ./units { Reading, Signal, Volume }
 

@@ -1,8 +1,8 @@
-import ./fixtures { detection }
+import ./fixtures { usual }
 
 // Reads signals that are 10 µL apart, each of them `times` times.
 fn detector_after(signals: [Signal], times: Int = 1) -> Detector {
-  var detector = Detector.new(detection, 1)
+  var detector = Detector.new(usual, 1)
   for index, signal in signals {
     for _ in 0..times { detector.push(Reading { volume: 10 * index, signal }) }
   }

@@ -1,9 +1,10 @@
 // Values that the tests of several modules share.
 
-import ./peaks { Detection, Peak }
+import ./detection { Detection }
+import ./peaks { Peak }
 import ./units { Reading, Volume }
 
-pub const detection = Detection { threshold: 10, valley_depth: 20, max_drift: 0, settle_volume: 20 }
+pub const usual = Detection { threshold: 10, valley_depth: 20, max_drift: 0, settle_volume: 20 }
 
 // Returns a peak whose top doesn't matter.
 pub fn peak(start: Volume, end: Volume?) -> Peak {

@@ -1,14 +1,25 @@
-// Says when the signal has been level for the settling volume. A stretch is level if noise and
-// drift explain the change between any two of its readings, so where it starts doesn't matter.
+// Says what it means for the signal to be level, and when it has been for the settling volume.
+//
+// Two readings are level with each other if noise and drift explain the change between them. A
+// stretch is level if every two of its readings are, so where it starts doesn't matter.
 
-import ./baseline { parts_per_unit }
-import ./peaks { Detection }
+import ./baseline { Drift, parts_per_unit }
+import ./detection { Detection }
 import ./units { Reading, Signal }
+
+// Returns the largest change of signal that's put down to noise.
+pub fn max_noise(detection: Detection) -> Int { detection.threshold / 2 }
+
+// Returns whether `noise` and drift are enough to explain the change between two readings.
+pub fn is_level(first: Reading, last: Reading, noise: Int, max_drift: Drift) -> Bool {
+  change = (Int(last.signal) - first.signal).abs()
+  (i128(change) - noise) * parts_per_unit <= i128(max_drift) * (last.volume - first.volume)
+}
 
 pub type LevelStretch {
   // The latest readings that are all level with each other, as far back as the settling volume.
   readings: Deque<Reading>,
-  // These save comparing each new reading with all of those.
+  // These find the last reading that a new one has risen too far from, and fallen too far from.
   lows: Extremes,
   highs: Extremes,
 }
@@ -44,19 +55,26 @@ pub fn LevelStretch.push(edit self, reading: Reading, detection: Detection) -> R
   if first.volume <= settled_by { first } else { none }
 }
 
+// This is 1 when looking for a rise. A fall is a rise of the signal turned upside down, by -1.
 type Sign = Int where -1 <= it <= 1
 
-// The readings that the signal has stayed above since, by more than drift explains, or with a sign
-// of -1, below. If a new reading is too far that way from an earlier one, it's too far from one of
-// these that's no earlier.
+// Finds the last reading that a new one has risen too far from, without comparing it with them all.
+// That's the last whose offset is more than the noise below the new one's.
+//
+// So a reading can be forgotten once a later one has an offset that's as low. Whatever rises too
+// far from the earlier does so from the later as well, and only the last one matters. The readings
+// that are left have rising offsets, so those that are too low are all at the front.
 type Extremes { sign: Sign, readings: Deque<Reading> }
 
-// Takes a reading, and returns a volume that's just past the last one that it's too far from, or 0.
+// Takes a reading, and returns the least volume from which a level stretch could now start. That's
+// 0 unless this reading has moved it.
 fn Extremes.push(edit self, reading: Reading, detection: Detection) -> Int {
   offset = offset_of(reading, @sign, detection)
+
+  // No later stretch can reach back to one that's too low, so it's forgotten too.
   var from = 0
   while @readings.first() is some(first)
-      and offset - offset_of(first, @sign, detection) > detection.noise() * parts_per_unit {
+      and offset - offset_of(first, @sign, detection) > max_noise(detection) * parts_per_unit {
     from = first.volume + 1
     @readings.pop_front()
   }
@@ -69,8 +87,11 @@ fn Extremes.push(edit self, reading: Reading, detection: Detection) -> Int {
   from
 }
 
-// Returns how far a reading is past the most that drift could have taken a signal of 0 that way
-// since the run began, in a baseline's parts.
+// Returns a reading's signal less the most that drift could have added since the run began, in a
+// baseline's parts. That takes drift out of the rule in `is_level`, since these two say the same:
+//
+//     last.signal - first.signal <= noise + max_drift * (last.volume - first.volume)
+//     (last.signal - max_drift * last.volume) - (first.signal - max_drift * first.volume) <= noise
 fn offset_of(reading: Reading, sign: Sign, detection: Detection) -> i128 {
   i128(sign) * reading.signal * parts_per_unit - i128(detection.max_drift) * reading.volume
 }

@@ -1,6 +1,10 @@
-import ./baseline { is_level }
+test "a change is level if noise and drift explain it" {
+  (first, sign) = (Reading { volume: 1000, signal: 0 }, each(1, -1))
+  expect is_level(first, Reading { volume: 3000, signal: i32(sign * 25) }, 5, 10)
+  expect not is_level(first, Reading { volume: 3000, signal: i32(sign * 26) }, 5, 10)
+}
 
-// Works it out afresh from all of the readings.
+// A slow model of LevelStretch, which works its answer out afresh from all of the readings.
 fn settled_from(readings: [Reading], detection: Detection) -> Reading? {
   settled_by = readings[readings.size - 1].volume - detection.settle_volume
   stretch = readings[(try readings.find_last_where(reading => reading.volume <= settled_by))..]

@@ -1,25 +1,12 @@
 // Finds the peaks in a series of readings. Every volume here is as the detector sees it, before
 // the tubing's delay.
 
-import ./baseline { Baseline, Drift }
-import ./level { LevelStretch }
+import ./baseline { Baseline }
+import ./detection { Detection }
+import ./level { LevelStretch, max_noise }
 import ./solvent { Sample, Solvent }
 import ./spikes { Floor }
-import ./units { Height, PositiveVolume, Reading, Signal, Span, Volume }
-
-// What counts as a peak.
-pub data Detection {
-  // A peak starts when the signal is more than this above the baseline. Make it at least twice the
-  // noise, measured from lowest to highest.
-  threshold: Height,
-  // Two peaks are split where the signal falls by this much and then rises by this much, unless
-  // that's too brief for `spike_width`. Make it more than the noise.
-  valley_depth: Height,
-  // The most that the baseline can move in a milliliter.
-  max_drift: Drift,
-  // A peak ends once the signal has been level near the baseline for this many microliters.
-  settle_volume: PositiveVolume,
-}
+import ./units { Reading, Signal, Span, Volume }
 
 // The liquid that passed the detector from `start` up to `end`, which is none until it has ended.
 pub data Peak {
@@ -222,7 +209,7 @@ pub fn PeakFinder.push(edit self, reading: Reading, floor: Floor) {
     if height > @detection.threshold {
       @peaks.push(Peak { start: previous, end: none, top: reading })
     }
-  } else if settled_from is some(first) and height <= @detection.noise() {
+  } else if settled_from is some(first) and height <= max_noise(@detection) {
     @end_peak(first.volume)
   } else if @valley_before(reading) is some(volume) {
     @end_peak(volume)
@@ -250,9 +237,6 @@ pub fn PeakFinder.zero(edit self) {
 
   self = PeakFinder { ..PeakFinder.new(@detection, @latest), peaks: replace(edit @peaks, []) }
 }
-
-// The most that the signal may wander while it counts as level.
-pub fn Detection.noise(self) -> Int { @threshold / 2 }
 
 // Returns the middle of the valley's floor, if this reading shows that another peak follows it.
 fn PeakFinder.valley_before(self, reading: Reading) -> Volume? {

@@ -1,4 +1,4 @@
-import ./fixtures { detection }
+import ./fixtures { usual }
 
 // Reads a signal 10 µL after the last. With no spike filter, each is its own floor.
 fn PeakFinder.read_next(edit self, signal: Int) {
@@ -7,13 +7,13 @@ fn PeakFinder.read_next(edit self, signal: Int) {
 }
 
 // Reads signals that are 10 µL apart, starting at 0.
-fn finder_after(signals: [Int], settings: Detection = detection) -> PeakFinder {
+fn finder_after(signals: [Int], settings: Detection = usual) -> PeakFinder {
   var finder = PeakFinder.new(settings, Reading { volume: 0, signal: i32(signals[0]) })
   for signal in signals[1..] { finder.read_next(signal) }
   finder
 }
 
-fn spans(signals: [Int], settings: Detection = detection) -> List<(Volume, Volume?)> {
+fn spans(signals: [Int], settings: Detection = usual) -> List<(Volume, Volume?)> {
   finder_after(signals, settings).peaks.map(peak => (peak.start, peak.end))
 }
 
@@ -31,11 +31,11 @@ test "noise up to the threshold isn't a peak" { expect spans([0, 10, -10, 10, 0,
 
 test "the flat top of a saturated detector doesn't end a peak" {
   signals = [0] + List.filled(200, 5000) + [0, 0, 0]
-  expect spans(signals, Detection { ..detection, max_drift: 100 }) == [(0, 2010)]
+  expect spans(signals, Detection { ..usual, max_drift: 100 }) == [(0, 2010)]
 }
 
 test "drift alone isn't a peak, and a peak is found on top of it" {
-  (slope, drifting) = (each(1, -1), Detection { ..detection, max_drift: 100 })
+  (slope, drifting) = (each(1, -1), Detection { ..usual, max_drift: 100 })
   var signals = List.filled_by(500, index => slope * index)
   expect spans(signals, drifting).is_empty()
 
@@ -47,11 +47,11 @@ test "drift alone isn't a peak, and a peak is found on top of it" {
 // A rising baseline under a falling tail would give the same signal as this.
 test "a low plateau ends once drift in either direction could explain it" {
   signals = List.filled_by(100, index => if 10 <= index < 50 { 60 - index } else { -index })
-  expect spans(signals, Detection { ..detection, max_drift: 100 }) == [(90, 350)]
+  expect spans(signals, Detection { ..usual, max_drift: 100 }) == [(90, 350)]
 }
 
 test "a baseline that steps up is collected until drift could explain it" {
-  finder = finder_after([0] + List.filled(200, 100), Detection { ..detection, max_drift: 100 })
+  finder = finder_after([0] + List.filled(200, 100), Detection { ..usual, max_drift: 100 })
   expect finder.peaks.map(peak => peak.end) == [930] and finder.baseline.signal() == 100
 }
 
@@ -85,7 +85,7 @@ test "a shallow dip is passed over for the deep one after it" {
 }
 
 test "a ripple under the threshold isn't split off as a peak" {
-  expect spans([0, 90, 0, 8, 0, 0, 0], Detection { ..detection, valley_depth: 4 }) == [(0, 40)]
+  expect spans([0, 90, 0, 8, 0, 0, 0], Detection { ..usual, valley_depth: 4 }) == [(0, 40)]
 }
 
 test "a valley is forgotten when its peak ends" {
@@ -108,7 +108,7 @@ test "no peak has a deep valley in it, with a compound on both sides" (
   valley_depth: Depth,
 ) {
   max_drift = each(0, 100, 300)
-  settings = Detection { ..detection, valley_depth, max_drift, settle_volume: each(20, 200) }
+  settings = Detection { ..usual, valley_depth, max_drift, settle_volume: each(20, 200) }
   var signals: List<Int> = [14]
   for change in changes { signals.push(signals[signals.size - 1] + change) }
 
@@ -128,7 +128,7 @@ test "no peak has a deep valley in it, with a compound on both sides" (
 }
 
 // Zeroes at the last of the signals `before`, and goes on reading.
-fn zeroed_between(before: [Int], after: [Int], settings: Detection = detection) -> PeakFinder {
+fn zeroed_between(before: [Int], after: [Int], settings: Detection = usual) -> PeakFinder {
   var finder = finder_after(before, settings)
   finder.zero()
   for signal in after { finder.read_next(signal) }

@@ -1,8 +1,9 @@
 // Decides which readings may move the baseline. Peaks and dips both hide the solvent, so this
 // remembers where it was last seen and which way it was going.
 
-import ./baseline { Baseline, after_drift, drift_between, is_level }
-import ./peaks { Detection }
+import ./baseline { Baseline, after_drift, drift_between }
+import ./detection { Detection }
+import ./level { is_level, max_noise }
 import ./units { Reading, Signal, Volume }
 
 pub type Solvent {
@@ -121,7 +122,7 @@ pub fn Solvent.move_baseline(edit self, edit baseline: Baseline, sample: Sample)
   Sample { reading, distance, is_in_peak, .. } = sample
   var lowest = @lowest_at(reading.volume), settled_from = sample.settled_from
   if not is_in_peak { lowest = min(lowest, baseline.signal()) }
-  if Int(lowest) - reading.signal > @detection.noise() {
+  if Int(lowest) - reading.signal > max_noise(@detection) {
     // A dip that begins with this reading hasn't been level yet.
     if not @is_in_dip { settled_from = none }
     @is_in_dip = true
@@ -166,7 +167,8 @@ pub fn Solvent.move_baseline(edit self, edit baseline: Baseline, sample: Sample)
 
   if settled_from is some(first) {
     // A stretch that falls may be a tail, and a baseline within the noise holds no peak open.
-    if reading.signal >= first.signal and baseline.height_of(reading.signal) > @detection.noise() {
+    if reading.signal >= first.signal
+        and baseline.height_of(reading.signal) > max_noise(@detection) {
       @regain(edit baseline, first, reading)
     }
 
@@ -179,7 +181,7 @@ pub fn Solvent.move_baseline(edit self, edit baseline: Baseline, sample: Sample)
 
     // The last reading alone proves nothing, since it may be the first of a dip.
     baseline.drop_to(max(reading.signal, @carried_on(first, reading.volume)))
-    if baseline.height_of(reading.signal) <= @detection.noise() {
+    if baseline.height_of(reading.signal) <= max_noise(@detection) {
       @last_level = Reading { ..reading, signal: max(first.signal, reading.signal) }
     }
   }
@@ -228,7 +230,7 @@ fn Solvent.lowest_at(self, volume: Volume) -> Signal {
 
   possible = @drifted(-@detection.max_drift, volume)
   likely = @drifted((2 * @trend).clamp(-@detection.max_drift, 0), volume)
-  i32(max(Int(possible), likely - @detection.noise()))
+  i32(max(Int(possible), likely - max_noise(@detection)))
 }
 
 // Keeps the baseline up at the `expected` signal, and ends the dip once it's clear what follows it.
@@ -276,6 +278,9 @@ fn Solvent.regain(edit self, edit baseline: Baseline, first: Reading, reading: R
 }
 
 fn Solvent.see(edit self, seen: Reading) {
-  if not is_level(@last_seen, seen, @detection.noise(), @detection.max_drift) { @trend_from = seen }
+  if not is_level(@last_seen, seen, max_noise(@detection), @detection.max_drift) {
+    @trend_from = seen
+  }
+
   @last_seen = seen
 }

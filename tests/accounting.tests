@@ -5,8 +5,9 @@ import random
 import ../fractions { Director, Order, Refusal, Settings }
 import ../src/choices { Mode }
 import ../src/collector { Outlet, Place }
+import ../src/detection { Detection }
 import ../src/gradient { GradientPoint }
-import ../src/peaks { Detection, Peak }
+import ../src/peaks { Peak }
 import ../src/routing { Plumbing }
 import ../src/tube_map { TubeMap }
 import ../src/units { max_volume }

@@ -3,8 +3,8 @@
 
 import random
 import ../fractions { Director, Settings }
+import ../src/detection { Detection }
 import ../src/gradient { GradientPoint }
-import ../src/peaks { Detection }
 import ../src/routing { Plumbing }
 import ../src/tube_map { TubeMap }
 

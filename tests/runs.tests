@@ -1,8 +1,8 @@
 // Runs a list of readings past a Director, with a pump that obeys each order exactly.
 
 import ../fractions { Director, Settings }
+import ../src/detection { Detection }
 import ../src/gradient { GradientPoint }
-import ../src/peaks { Detection }
 import ../src/routing { Plumbing }
 import ../src/units { Volume }
 
