@@ -264,7 +264,7 @@ export fn Director.report_reading(edit self, signal: Signal) {
 
   claim have_same_zeros((old @detector).peaks(), @detector.peaks())
 
-  // Solvent that stays at a zero's level starts no peak and no hold, however long it goes on.
+  // Solvent that stays at a zero's signal starts no peak and no hold, however long it goes on.
   claim if counts and (old @detector).rests_at(signal) {
     @detector.rests_at(signal)
       and @detector.peaks() == (old @detector).peaks()
@@ -314,11 +314,11 @@ export fn Director.zero(edit self) fails Refusal {
   claim if succeeds { @detector.is_zeroed() }
   claim if (old @detector).is_zeroed() { identical(self, old self) }
 
-  // **A way out.** Whatever came before, if the readings since the filtered one are at its level,
+  // **A way out.** Whatever came before, if the readings since the filtered one have its signal,
   // the detector rests there. `report_reading` claims that more of the same keeps it so.
   spec held = (old @detector).filter.window[(old @settings).spike_width..]
-  claim if succeeds and @baseline() is some(level) {
-    if every reading in held { reading.signal == level } { @detector.rests_at(level) }
+  claim if succeeds and @baseline() is some(signal) {
+    if every reading in held { reading.signal == signal } { @detector.rests_at(signal) }
   }
 
   if @detector.is_stopped { fail :after_finish }

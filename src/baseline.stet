@@ -5,20 +5,21 @@ import ./units { Reading, Signal, Volume }
 // A change of signal for each milliliter that's pumped.
 pub type Drift = Int where 0 <= it <= 1 << 32
 
-// A level is kept in thousandths of a signal unit. So a drift for each milliliter is also the
-// level's change for each microliter, and nothing is rounded away between close readings.
+// A baseline is kept in parts, which are thousandths of a signal unit. So a drift for each
+// milliliter is also the parts for each microliter, and nothing is rounded away between close
+// readings.
 pub const parts_per_unit = 1000
 
-type Level = Int where -(1 << 31) * parts_per_unit <= it <= ((1 << 31) - 1) * parts_per_unit
+type Parts = Int where -(1 << 31) * parts_per_unit <= it <= ((1 << 31) - 1) * parts_per_unit
 
-pub type Baseline { pub readonly level: Level }
+pub type Baseline { pub readonly parts: Parts }
 
-pub fn Baseline.at(signal: Signal) -> Baseline { Baseline { level: Int(signal) * parts_per_unit } }
+pub fn Baseline.at(signal: Signal) -> Baseline { Baseline { parts: Int(signal) * parts_per_unit } }
 
 pub fn Baseline.signal(self) -> Signal {
-  claim 1000 * result <= @level < 1000 * (result + 1)
+  claim 1000 * result <= @parts < 1000 * (result + 1)
 
-  i32(@level.floor_div(parts_per_unit))
+  i32(@parts.floor_div(parts_per_unit))
 }
 
 // Returns how far a signal is above the baseline, which is negative if it's below.
@@ -32,30 +33,30 @@ pub fn Baseline.height_of(self, signal: Signal) -> Int {
 // solvent can drift. Whatever is faster is left standing out from the baseline.
 pub fn Baseline.follow(edit self, signal: Signal, distance: Volume, max_drift: Drift) {
   // A peak is never mistaken for drift by more than the drift that's allowed.
-  claim (@level - old @level).abs() <= max_drift * distance
+  claim (@parts - old @parts).abs() <= max_drift * distance
 
   claim @has_followed(old self, signal, max_drift * distance)
 
   target = Int(signal) * parts_per_unit
   reach = i128(max_drift) * distance
-  @level = Int(i128(target).clamp(@level - reach, @level + reach))
+  @parts = Int(i128(target).clamp(@parts - reach, @parts + reach))
 }
 
-// The level has moved toward the signal and not past it, and only stopped short after all of
+// The baseline has moved toward the signal and not past it, and only stopped short after all of
 // `reach`.
 pub spec fn Baseline.has_followed(self, before: Baseline, signal: Int, reach: Int) -> Bool {
-  min(before.level, 1000 * signal) <= @level <= max(before.level, 1000 * signal)
-    and (@level == 1000 * signal or (@level - before.level).abs() == reach)
+  min(before.parts, 1000 * signal) <= @parts <= max(before.parts, 1000 * signal)
+    and (@parts == 1000 * signal or (@parts - before.parts).abs() == reach)
 }
 
 // Moves straight down to a signal, if that's below the baseline.
 pub fn Baseline.drop_to(edit self, signal: Signal) {
-  @level = min(@level, Int(signal) * parts_per_unit)
+  @parts = min(@parts, Int(signal) * parts_per_unit)
 }
 
 // Moves straight up to a signal, if that's above the baseline.
 pub fn Baseline.raise_to(edit self, signal: Signal) {
-  @level = max(@level, Int(signal) * parts_per_unit)
+  @parts = max(@parts, Int(signal) * parts_per_unit)
 }
 
 // Returns where a signal gets to in `distance`, if it changes by `drift` for each milliliter.

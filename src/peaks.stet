@@ -76,14 +76,15 @@ pub type PeakFinder {
   solvent: Solvent,
   // The latest reading. `cut_off` stretches it to where the run ended.
   pub readonly latest: Reading,
-  level: LevelStretch,
+  level_stretch: LevelStretch,
   pub readonly peaks: List<Peak> = [],
   // This is set once the open peak has fallen far enough for a valley.
   valley: Valley? = none,
 }
   claim are_in_order(@peaks)
   claim @solvent.detection == @detection
-  claim @solvent.last_seen.volume <= @latest.volume and @solvent.last_level.volume <= @latest.volume
+  claim @solvent.last_seen.volume <= @latest.volume
+    and @solvent.last_settled.volume <= @latest.volume
   claim every peak in @peaks { peak.start < peak.top.volume <= @latest.volume }
   claim every peak in @peaks {
     if peak.end is some(end) { peak.top.volume <= end <= @latest.volume }
@@ -103,7 +104,7 @@ pub type PeakFinder {
 pub fn PeakFinder.new(detection: Detection, first: Reading) -> PeakFinder {
   baseline = Baseline.at(first.signal)
   solvent = Solvent.new(detection, first)
-  PeakFinder { detection, baseline, solvent, latest: first, level: LevelStretch.new(first) }
+  PeakFinder { detection, baseline, solvent, latest: first, level_stretch: LevelStretch.new(first) }
 }
 
 pub fn PeakFinder.is_in_peak(self) -> Bool { @peaks.last() is some(peak) and peak.end is none }
@@ -114,7 +115,7 @@ pub spec fn PeakFinder.is_zeroed(self) -> Bool {
   not @is_in_peak()
     and @baseline == fresh.baseline
     and @solvent == fresh.solvent
-    and identical(@level, fresh.level)
+    and identical(@level_stretch, fresh.level_stretch)
     and @valley == fresh.valley
 }
 
@@ -123,7 +124,7 @@ pub spec fn PeakFinder.rests_at(self, signal: Signal) -> Bool {
   not @is_in_peak()
     and @baseline == Baseline.at(signal)
     and @solvent.rests_at(signal)
-    and @level.rests_at(signal)
+    and @level_stretch.rests_at(signal)
 }
 
 // Takes a cleaned reading, and the floor that ends at it.
@@ -198,7 +199,7 @@ pub fn PeakFinder.push(edit self, reading: Reading, floor: Floor) {
 
   previous = @latest.volume
   @latest = reading
-  settled_from = @level.push(reading, @detection)
+  settled_from = @level_stretch.push(reading, @detection)
   distance = reading.volume - previous
   sample = Sample { reading, distance, settled_from, is_in_peak: @is_in_peak() }
   @solvent.move_baseline(edit @baseline, sample)

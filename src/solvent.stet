@@ -12,7 +12,7 @@ pub type Solvent {
   pub readonly last_seen: Reading,
   // Where the signal was last level at the baseline. A tail or a foot may have added to that, so
   // all that's known is that the solvent was no higher.
-  pub readonly last_level: Reading,
+  pub readonly last_settled: Reading,
   // The start of the run or the latest step, and the average drift for each milliliter since then.
   trend_from: Reading,
   trend: Int = 0,
@@ -36,13 +36,13 @@ pub data Sample {
 }
 
 pub fn Solvent.new(detection: Detection, first: Reading) -> Solvent {
-  Solvent { detection, last_seen: first, last_level: first, trend_from: first }
+  Solvent { detection, last_seen: first, last_settled: first, trend_from: first }
 }
 
 // All that's remembered of the solvent is that it has been at this signal.
 pub spec fn Solvent.rests_at(self, signal: Signal) -> Bool {
   @last_seen.signal == signal
-    and @last_level.signal == signal
+    and @last_settled.signal == signal
     and @trend_from.signal == signal
     and @trend == 0
     and not @is_in_dip
@@ -50,7 +50,7 @@ pub spec fn Solvent.rests_at(self, signal: Signal) -> Bool {
 
 pub fn Solvent.move_baseline(edit self, edit baseline: Baseline, sample: Sample) {
   proved require @last_seen.volume <= sample.reading.volume - sample.distance
-  proved require @last_level.volume <= sample.reading.volume
+  proved require @last_settled.volume <= sample.reading.volume
   proved require if sample.settled_from is some(first) { first.volume <= sample.reading.volume }
 
   // Until the signal is level, nothing takes the baseline lower than drift could have, either since
@@ -73,16 +73,16 @@ pub fn Solvent.move_baseline(edit self, edit baseline: Baseline, sample: Sample)
     baseline.signal() >= min((old baseline).signal() - step, first.signal - fall / 1000) - 1
   }
 
-  // Through a dip and its recovery, the level from before it never stands out from the baseline.
-  spec level_before = if sample.is_in_peak {
-    min(old @last_seen.signal, old @last_level.signal)
+  // Through a dip and its recovery, the signal from before it never stands out from the baseline.
+  spec signal_before = if sample.is_in_peak {
+    min(old @last_seen.signal, old @last_settled.signal)
   } else {
     (old baseline).signal()
   }
 
-  claim if @is_in_dip { baseline.signal() >= level_before }
+  claim if @is_in_dip { baseline.signal() >= signal_before }
   claim if old @is_in_dip {
-    baseline.signal() >= min(level_before, sample.reading.signal)
+    baseline.signal() >= min(signal_before, sample.reading.signal)
   }
 
   // **Dips are recognized.** Unless the signal is level, a reading is a dip's if it's further down
@@ -105,8 +105,8 @@ pub fn Solvent.move_baseline(edit self, edit baseline: Baseline, sample: Sample)
   claim if sample.settled_from is not none and rise >= 0 { not @is_in_dip }
 
   // Nothing takes the baseline higher than drift could have, so no dip hides a compound above that.
-  spec level_step = (old @detection).max_drift * sample.distance
-  claim baseline.level <= max(old baseline.level + level_step, 1000 * (seen_signal + reach))
+  spec step_in_parts = (old @detection).max_drift * sample.distance
+  claim baseline.parts <= max(old baseline.parts + step_in_parts, 1000 * (seen_signal + reach))
 
   // Away from peaks and dips, the baseline keeps up with any change that drift could explain.
   spec change = Int(sample.reading.signal) - (old baseline).signal()
@@ -116,7 +116,7 @@ pub fn Solvent.move_baseline(edit self, edit baseline: Baseline, sample: Sample)
 
   // That's so even when the readings are too close together for a whole unit of drift.
   claim if not (sample.is_in_peak or old @is_in_dip or @is_in_dip) and sample.settled_from is none {
-    baseline.has_followed(old baseline, sample.reading.signal, level_step)
+    baseline.has_followed(old baseline, sample.reading.signal, step_in_parts)
   }
 
   Sample { reading, distance, is_in_peak, .. } = sample
@@ -136,14 +136,14 @@ pub fn Solvent.move_baseline(edit self, edit baseline: Baseline, sample: Sample)
   }
 
   if @is_in_dip {
-    // The signal is expected back at its old level, or higher if the solvent has been rising.
-    old_level = if is_in_peak {
-      min(@last_seen.signal, @last_level.signal)
+    // The signal is expected back where it was, or higher if the solvent has been rising.
+    old_signal = if is_in_peak {
+      min(@last_seen.signal, @last_settled.signal)
     } else {
       baseline.signal()
     }
 
-    lowest = max(lowest, max(old_level, @expected_at(reading.volume)))
+    lowest = max(lowest, max(old_signal, @expected_at(reading.volume)))
   }
 
   // During a peak the baseline creeps up as fast as it could be drifting, and the tail brings it
@@ -182,7 +182,7 @@ pub fn Solvent.move_baseline(edit self, edit baseline: Baseline, sample: Sample)
     // The last reading alone proves nothing, since it may be the first of a dip.
     baseline.drop_to(max(reading.signal, @carried_on(first, reading.volume)))
     if baseline.height_of(reading.signal) <= max_noise(@detection) {
-      @last_level = Reading { ..reading, signal: max(first.signal, reading.signal) }
+      @last_settled = Reading { ..reading, signal: max(first.signal, reading.signal) }
     }
   }
 }
@@ -207,7 +207,7 @@ fn Solvent.carried_on(self, from: Reading, volume: Volume) -> Signal {
 // Returns where the solvent would be at `volume` if it had kept to its trend, as far as that's
 // still possible.
 fn Solvent.expected_at(self, volume: Volume) -> Signal {
-  proved require volume >= @last_seen.volume and volume >= @last_level.volume
+  proved require volume >= @last_seen.volume and volume >= @last_settled.volume
 
   min(@drifted(@trend, volume), @highest_at(volume))
 }
@@ -215,10 +215,11 @@ fn Solvent.expected_at(self, volume: Volume) -> Signal {
 // Returns the highest that the solvent could be at `volume`. It may have been found lower since it
 // was seen, as when it stood still during a hold.
 fn Solvent.highest_at(self, volume: Volume) -> Signal {
-  proved require volume >= @last_seen.volume and volume >= @last_level.volume
+  proved require volume >= @last_seen.volume and volume >= @last_settled.volume
 
-  since_level = after_drift(@last_level.signal, @detection.max_drift, volume - @last_level.volume)
-  min(@drifted(@detection.max_drift, volume), since_level)
+  since_settled =
+    after_drift(@last_settled.signal, @detection.max_drift, volume - @last_settled.volume)
+  min(@drifted(@detection.max_drift, volume), since_settled)
 }
 
 // Returns the lowest signal that's taken for solvent. After a long peak, the most that drift could
@@ -259,7 +260,7 @@ fn Solvent.bridge_dip(
 // and creeping alone would never catch a solvent that rises at the full drift. A small compound's
 // top is level too, but not for long, so each lift is small, and takes a stretch of its own.
 fn Solvent.regain(edit self, edit baseline: Baseline, first: Reading, reading: Reading) {
-  proved require reading.volume >= @last_seen.volume and reading.volume >= @last_level.volume
+  proved require reading.volume >= @last_seen.volume and reading.volume >= @last_settled.volume
   proved require reading.volume >= first.volume
 
   if @lifted_at is some(at) and first.volume < at { return }
@@ -271,7 +272,7 @@ fn Solvent.regain(edit self, edit baseline: Baseline, first: Reading, reading: R
   baseline.raise_to(i32(min(lifted, min(signal, @expected_at(volume)))))
 
   // Or the solvent may have risen more than expected. Only a real dip is worth that risk.
-  if @back_up_at is some(up) and up > @last_level.volume {
+  if @back_up_at is some(up) and up > @last_settled.volume {
     crept = after_drift(baseline.signal(), @detection.max_drift, volume - first.volume)
     baseline.raise_to(min(crept, min(signal, @highest_at(volume))))
   }

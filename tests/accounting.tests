@@ -35,7 +35,7 @@ const sizes = [1, 4, 10, max_volume]
 // How far an advance tries to move the gradient.
 const jumps = [-1, 0, 30, max_volume - 40]
 
-// The blend is level at first, so that some advances don't change it.
+// The blend is constant at first, so that some advances don't change it.
 const ramp: List<GradientPoint> = [
   GradientPoint { volume: 50, blend: 0 },
   GradientPoint { volume: 10_050, blend: 10_000 },
