@@ -10,7 +10,11 @@ pub type Drift = Int where 0 <= it <= 1 << 32
 // readings.
 pub const parts_per_unit = 1000
 
-type Parts = Int where -(1 << 31) * parts_per_unit <= it <= ((1 << 31) - 1) * parts_per_unit
+// These are the ends of a signal's range.
+const min_parts = -(1 << 31) * parts_per_unit
+const max_parts = ((1 << 31) - 1) * parts_per_unit
+
+type Parts = Int where min_parts <= it <= max_parts
 
 pub type Baseline { pub readonly parts: Parts }
 
@@ -60,12 +64,12 @@ pub fn Baseline.raise_to(edit self, signal: Signal) {
 }
 
 // Returns where a signal gets to in `distance`, if it changes by `drift` for each milliliter.
+// That's rounded down, and stops at the ends of a signal's range.
 pub fn after_drift(signal: Signal, drift: Int, distance: Volume) -> Signal {
   proved require drift.abs() <= 1 << 32
 
-  var baseline = Baseline.at(signal)
-  baseline.follow(if drift < 0 { i32.min_value() } else { i32.max_value() }, distance, drift.abs())
-  baseline.signal()
+  parts = i128(signal) * parts_per_unit + i128(drift) * distance
+  Baseline { parts: Int(parts.clamp(min_parts, max_parts)) }.signal()
 }
 
 // Returns the change of signal for each milliliter, which is 0 unless `last` came after `first`.

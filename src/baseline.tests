@@ -42,3 +42,8 @@ test "drift is measured and carried on for each milliliter, as far as a signal c
   expect after_drift(5, sign * 30, 2000) == i32(5 + sign * 60)
   expect after_drift(5, -(1 << 32), 1_000_000_000_000) == i32.min_value()
 }
+
+test "a signal that drifts is rounded down, and stops at the top of its range" {
+  expect after_drift(5, 30, 50) == 6 and after_drift(5, -30, 50) == 3
+  expect after_drift(5, 1 << 32, 1_000_000_000_000) == i32.max_value()
+}
