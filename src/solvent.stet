@@ -25,7 +25,7 @@ pub type Solvent {
 }
   claim -@detection.max_drift <= @trend <= @detection.max_drift
 
-// A cleaned reading, and what the peak finder knows as it arrives.
+// A filtered reading, and what the peak finder knows as it arrives.
 pub data Sample {
   reading: Reading,
   // The volume since the reading before.
@@ -33,6 +33,23 @@ pub data Sample {
   // If the signal has now been level for the settling volume, the reading at which that began.
   settled_from: Reading?,
   is_in_peak: Bool,
+}
+
+// A reading is either still down in a dip, or has come back up from one that isn't over yet.
+type DipPart = bottom | recovery
+
+// What a sample says about the solvent. It's worked out before the sample changes anything.
+data Verdict {
+  // This is set from the reading that begins a dip to the one that ends it.
+  dip: DipPart?,
+  // A peak or a dip hides the solvent.
+  is_hidden: Bool,
+  // The solvent is believed to be no lower than this, unless the signal is level below it.
+  assumed: Signal,
+  // The start of the sample's level stretch, unless a dip has only made it look level.
+  level_from: Reading?,
+  // That stretch is of solvent alone.
+  is_steady: Bool,
 }
 
 pub fn Solvent.new(detection: Detection, first: Reading) -> Solvent {
@@ -48,6 +65,7 @@ pub spec fn Solvent.rests_at(self, signal: Signal) -> Bool {
     and not @is_in_dip
 }
 
+// Takes a sample, and moves the baseline as far as that warrants.
 pub fn Solvent.move_baseline(edit self, edit baseline: Baseline, sample: Sample) {
   proved require @last_seen.volume <= sample.reading.volume - sample.distance
   proved require @last_settled.volume <= sample.reading.volume
@@ -119,72 +137,167 @@ pub fn Solvent.move_baseline(edit self, edit baseline: Baseline, sample: Sample)
     baseline.has_followed(old baseline, sample.reading.signal, step_in_parts)
   }
 
-  Sample { reading, distance, is_in_peak, .. } = sample
-  var lowest = @lowest_at(reading.volume), settled_from = sample.settled_from
-  if not is_in_peak { lowest = min(lowest, baseline.signal()) }
-  if Int(lowest) - reading.signal > max_noise(@detection) {
-    // A dip that begins with this reading hasn't been level yet.
-    if not @is_in_dip { settled_from = none }
-    @is_in_dip = true
+  reading = sample.reading
+  verdict = @judge(baseline, sample)
+  @follow(edit baseline, sample, verdict)
+  if verdict.dip is not none { @bridge_dip(edit baseline, reading, verdict) }
+  @update_trend(baseline, reading, verdict)
+  if verdict.level_from is some(first) { @settle(edit baseline, first, reading, verdict) }
+}
 
-    // A level stretch that spans the recovery between two dips isn't a step.
-    if settled_from is some(first) and @back_up_at is some(up) and first.volume <= up {
-      settled_from = none
-    }
-  } else if @is_in_dip {
-    @back_up_at = reading.volume
+fn Solvent.judge(self, baseline: Baseline, sample: Sample) -> Verdict {
+  proved require sample.reading.volume >= max(@last_seen.volume, @last_settled.volume)
+
+  Sample { reading, is_in_peak, .. } = sample
+  possible = @lowest_at(reading.volume)
+  lowest = if is_in_peak { possible } else { min(possible, baseline.signal()) }
+  dip = @dip_part(reading.signal, lowest)
+  level_from = if dip == :bottom { @step_down_from(sample) } else { sample.settled_from }
+  Verdict {
+    dip,
+    is_hidden: is_in_peak or dip is not none,
+    assumed: if dip is none { lowest } else { max(lowest, @after_dip(baseline, sample)) },
+    level_from,
+    // A peak's foot or tail can be level too, but it moves faster than drift.
+    is_steady: not is_in_peak
+      and level_from is some(first)
+      and is_level(first, reading, 0, @detection.max_drift),
+  }
+}
+
+// Returns which part of a dip a signal is, if any, given the lowest that's taken for solvent.
+fn Solvent.dip_part(self, signal: Signal, lowest: Signal) -> DipPart? {
+  if Int(lowest) - signal > max_noise(@detection) { return :bottom }
+  if @is_in_dip { :recovery } else { none }
+}
+
+// For a sample at the bottom of a dip, returns the start of its level stretch if that shows the dip
+// to be a step down.
+fn Solvent.step_down_from(self, sample: Sample) -> Reading? {
+  first = try sample.settled_from
+
+  // A dip that begins with this reading hasn't been level yet.
+  if not @is_in_dip { return none }
+
+  // A level stretch that spans the recovery between two dips isn't a step.
+  if @back_up_at is some(up) and first.volume <= up { return none }
+  first
+}
+
+// Returns where the signal is expected to come back to from a dip. That's where it was before, or
+// higher if the solvent has been rising.
+fn Solvent.after_dip(self, baseline: Baseline, sample: Sample) -> Signal {
+  proved require sample.reading.volume >= max(@last_seen.volume, @last_settled.volume)
+
+  before = if sample.is_in_peak {
+    min(@last_seen.signal, @last_settled.signal)
+  } else {
+    baseline.signal()
   }
 
-  if @is_in_dip {
-    // The signal is expected back where it was, or higher if the solvent has been rising.
-    old_signal = if is_in_peak {
-      min(@last_seen.signal, @last_settled.signal)
-    } else {
-      baseline.signal()
-    }
+  max(before, @expected_at(sample.reading.volume))
+}
 
-    lowest = max(lowest, max(old_signal, @expected_at(reading.volume)))
-  }
+// Moves the baseline toward the reading. During a peak it creeps up as fast as it could be
+// drifting, and the tail brings it back down, but no lower than the solvent is believed to be.
+fn Solvent.follow(self, edit baseline: Baseline, sample: Sample, verdict: Verdict) {
+  signal = sample.reading.signal
+  target = if verdict.is_hidden { max(signal, verdict.assumed) } else { signal }
+  baseline.follow(target, sample.distance, @detection.max_drift)
+  if sample.is_in_peak { baseline.drop_to(target) }
+}
 
-  // During a peak the baseline creeps up as fast as it could be drifting, and the tail brings it
-  // back down, but no lower than the solvent is believed to be.
-  is_hidden = is_in_peak or @is_in_dip
-  signal = if is_hidden { max(reading.signal, lowest) } else { reading.signal }
-  baseline.follow(signal, distance, @detection.max_drift)
-  if is_in_peak { baseline.drop_to(signal) }
-  was_in_dip = @is_in_dip
-  if was_in_dip {
-    @bridge_dip(edit baseline, reading, lowest, settled_from is not none)
-  }
+// Keeps the baseline up through a dip, and ends the dip once it's clear what follows it.
+fn Solvent.bridge_dip(edit self, edit baseline: Baseline, reading: Reading, verdict: Verdict) {
+  proved require reading.volume >= @last_seen.volume
 
-  // A peak's foot or tail can be level too, but it moves faster than drift.
-  is_steady = not is_in_peak
-    and settled_from is some(first)
-    and is_level(first, reading, 0, @detection.max_drift)
-  if is_steady or (not is_hidden and baseline.height_of(reading.signal) == 0) {
+  Reading { volume, signal } = reading
+  if verdict.dip == :recovery { @back_up_at = volume }
+  baseline.raise_to(verdict.assumed)
+
+  // The solvent may have risen more than assumed. The baseline catches up with that, but only once
+  // it can't hide a small compound by doing so.
+  ceiling = @drifted(@detection.max_drift, volume)
+  has_settled = verdict.level_from is not none
+  is_solvent = has_settled and Int(signal) - verdict.assumed <= @detection.threshold
+  is_compound = Int(signal) - ceiling > @detection.threshold
+  if is_solvent or is_compound { baseline.raise_to(min(signal, ceiling)) }
+  @is_in_dip = not (has_settled or is_compound)
+}
+
+// Measures the trend afresh, if this reading is plainly the solvent's.
+fn Solvent.update_trend(edit self, baseline: Baseline, reading: Reading, verdict: Verdict) {
+  if verdict.is_steady or (not verdict.is_hidden and baseline.height_of(reading.signal) == 0) {
     @trend = drift_between(@trend_from, reading).clamp(-@detection.max_drift, @detection.max_drift)
   }
+}
 
-  if settled_from is some(first) {
-    // A stretch that falls may be a tail, and a baseline within the noise holds no peak open.
-    if reading.signal >= first.signal
-        and baseline.height_of(reading.signal) > max_noise(@detection) {
-      @regain(edit baseline, first, reading)
-    }
+// Moves the baseline toward a signal that has been level since `first`, and remembers what that
+// shows of the solvent.
+fn Solvent.settle(
+  edit self,
+  edit baseline: Baseline,
+  first: Reading,
+  reading: Reading,
+  verdict: Verdict,
+) {
+  proved require reading.volume >= max(@last_seen.volume, @last_settled.volume)
+  proved require reading.volume >= first.volume
 
-    has_stepped_down = max(first.signal, reading.signal) < lowest
-    if is_steady or has_stepped_down {
-      // A stretch that ends a dip may have begun on the last of the recovery, below the solvent.
-      seen = if was_in_dip and reading.signal > first.signal { reading } else { first }
-      @see(Reading { ..seen, signal: min(seen.signal, baseline.signal()) })
-    }
-
-    // The last reading alone proves nothing, since it may be the first of a dip.
-    baseline.drop_to(max(reading.signal, @carried_on(first, reading.volume)))
-    if baseline.height_of(reading.signal) <= max_noise(@detection) {
-      @last_settled = Reading { ..reading, signal: max(first.signal, reading.signal) }
-    }
+  // A stretch that falls may be a tail, and a baseline within the noise holds no peak open.
+  noise = max_noise(@detection)
+  if reading.signal >= first.signal and baseline.height_of(reading.signal) > noise {
+    @regain(edit baseline, first, reading)
   }
+
+  higher = max(first.signal, reading.signal)
+  has_stepped_down = higher < verdict.assumed
+  if verdict.is_steady or has_stepped_down {
+    // A stretch that ends a dip may have begun on the last of the recovery, below the solvent.
+    seen = if verdict.dip is not none and reading.signal > first.signal { reading } else { first }
+    @see(Reading { ..seen, signal: min(seen.signal, baseline.signal()) })
+  }
+
+  // The last reading alone proves nothing, since it may be the first of a dip.
+  baseline.drop_to(max(reading.signal, @carried_on(first, reading.volume)))
+  if baseline.height_of(reading.signal) <= noise {
+    @last_settled = Reading { ..reading, signal: higher }
+  }
+}
+
+// Lifts the baseline toward a signal that has been level since `first`. A dip can leave it too low,
+// and creeping alone would never catch a solvent that rises at the full drift. A small compound's
+// top is level too, but not for long, so each lift is small, and takes a stretch of its own.
+fn Solvent.regain(edit self, edit baseline: Baseline, first: Reading, reading: Reading) {
+  proved require reading.volume >= @last_seen.volume and reading.volume >= @last_settled.volume
+  proved require reading.volume >= first.volume
+
+  if @lifted_at is some(at) and first.volume < at { return }
+  @lifted_at = reading.volume
+
+  // A lift is half the threshold, rounded up where the noise is rounded down. So it brings a signal
+  // that's at the threshold to within the noise, and isn't 0 when the threshold is 1.
+  lifted = baseline.signal() + @detection.threshold - max_noise(@detection)
+
+  // The dip may have passed for a tail, with the solvent just where it was expected.
+  Reading { volume, signal } = reading
+  baseline.raise_to(i32(min(lifted, min(signal, @expected_at(volume)))))
+
+  // Or the solvent may have risen more than expected. Only a real dip is worth that risk.
+  if @back_up_at is some(up) and up > @last_settled.volume {
+    crept = after_drift(baseline.signal(), @detection.max_drift, volume - first.volume)
+    baseline.raise_to(min(crept, min(signal, @highest_at(volume))))
+  }
+}
+
+// Remembers that the solvent was seen at this reading. After a step, its trend is measured from
+// there.
+fn Solvent.see(edit self, seen: Reading) {
+  if not is_level(@last_seen, seen, max_noise(@detection), @detection.max_drift) {
+    @trend_from = seen
+  }
+
+  @last_seen = seen
 }
 
 // Returns where the solvent would be at `volume`, if it had drifted this fast since it was seen.
@@ -232,56 +345,4 @@ fn Solvent.lowest_at(self, volume: Volume) -> Signal {
   possible = @drifted(-@detection.max_drift, volume)
   likely = @drifted((2 * @trend).clamp(-@detection.max_drift, 0), volume)
   i32(max(Int(possible), likely - max_noise(@detection)))
-}
-
-// Keeps the baseline up at the `expected` signal, and ends the dip once it's clear what follows it.
-fn Solvent.bridge_dip(
-  edit self,
-  edit baseline: Baseline,
-  reading: Reading,
-  expected: Signal,
-  has_settled: Bool,
-) {
-  proved require reading.volume >= @last_seen.volume
-
-  baseline.raise_to(expected)
-
-  // The solvent may have risen more than expected. The baseline catches up with that, but only once
-  // it can't hide a small compound by doing so.
-  Reading { volume, signal } = reading
-  ceiling = @drifted(@detection.max_drift, volume)
-  is_solvent = has_settled and Int(signal) - expected <= @detection.threshold
-  is_compound = Int(signal) - ceiling > @detection.threshold
-  if is_solvent or is_compound { baseline.raise_to(min(signal, ceiling)) }
-  if has_settled or is_compound { @is_in_dip = false }
-}
-
-// Lifts the baseline toward a signal that has been level since `first`. A dip can leave it too low,
-// and creeping alone would never catch a solvent that rises at the full drift. A small compound's
-// top is level too, but not for long, so each lift is small, and takes a stretch of its own.
-fn Solvent.regain(edit self, edit baseline: Baseline, first: Reading, reading: Reading) {
-  proved require reading.volume >= @last_seen.volume and reading.volume >= @last_settled.volume
-  proved require reading.volume >= first.volume
-
-  if @lifted_at is some(at) and first.volume < at { return }
-  @lifted_at = reading.volume
-
-  // The dip may have passed for a tail, with the solvent just where it was expected.
-  Reading { volume, signal } = reading
-  lifted = baseline.signal() + @detection.threshold.ceil_div(2)
-  baseline.raise_to(i32(min(lifted, min(signal, @expected_at(volume)))))
-
-  // Or the solvent may have risen more than expected. Only a real dip is worth that risk.
-  if @back_up_at is some(up) and up > @last_settled.volume {
-    crept = after_drift(baseline.signal(), @detection.max_drift, volume - first.volume)
-    baseline.raise_to(min(crept, min(signal, @highest_at(volume))))
-  }
-}
-
-fn Solvent.see(edit self, seen: Reading) {
-  if not is_level(@last_seen, seen, max_noise(@detection), @detection.max_drift) {
-    @trend_from = seen
-  }
-
-  @last_seen = seen
 }
