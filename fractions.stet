@@ -235,7 +235,7 @@ export fn Director.report_reading(edit self, signal: Signal) {
 
   // **Nothing is passed over.** If this reading and the `2 * spike_width` before it all stand out
   // from the baseline by more than the threshold, a peak is open.
-  spec earlier = old @detector.filter.window
+  spec earlier = old @detector.filter.raw
   spec is_filter_full = earlier.size == 2 * (old @settings).spike_width
   claim if counts and is_filter_full { @baseline() is not none }
   claim if counts and is_filter_full and @baseline() is some(baseline) {
@@ -248,7 +248,7 @@ export fn Director.report_reading(edit self, signal: Signal) {
   // Those are the latest readings that counted.
   spec recent = earlier + [Reading { volume: old @collector.pumped, signal }]
   claim if counts {
-    @detector.filter.window == recent[max(0, recent.size - 2 * @settings.spike_width)..]
+    @detector.filter.raw == recent[max(0, recent.size - 2 * @settings.spike_width)..]
   }
 
   // The filtered reading that a zero would take is their median, at the middle one's volume.
@@ -307,7 +307,7 @@ export fn Director.zero(edit self) fails Refusal {
 
   // It isn't a reading, and the filter keeps the ones that it holds.
   claim @detector.last_read_at == old @detector.last_read_at
-    and @detector.filter.window == old @detector.filter.window
+    and @detector.filter.raw == old @detector.filter.raw
     and @detector.latest_filtered() == (old @detector).latest_filtered()
 
   // Dips, drift and valleys are forgotten, so a second zero changes nothing.
@@ -316,7 +316,7 @@ export fn Director.zero(edit self) fails Refusal {
 
   // **A way out.** Whatever came before, if the readings since the filtered one have its signal,
   // the detector rests there. `report_reading` claims that more of the same keeps it so.
-  spec held = (old @detector).filter.window[(old @settings).spike_width..]
+  spec held = (old @detector).filter.raw[(old @settings).spike_width..]
   claim if succeeds and @baseline() is some(signal) {
     if every reading in held { reading.signal == signal } { @detector.rests_at(signal) }
   }

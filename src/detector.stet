@@ -14,21 +14,21 @@ pub type Detector {
   pub readonly is_stopped: Bool = false,
 }
   claim if @finder is some(finder) { finder.detection == @detection }
-  claim if @finder is not none { @filter.window.size == 2 * @filter.width }
+  claim if @finder is not none { @filter.raw.size == 2 * @filter.width }
   // Readings reach the finder in order of volume.
-  claim every j in 0..@filter.window.size {
-    every i in 0..j { @filter.window[i].volume < @filter.window[j].volume }
+  claim every j in 0..@filter.raw.size {
+    every i in 0..j { @filter.raw[i].volume < @filter.raw[j].volume }
   }
-  claim every reading in @filter.window { @last_read_at is some(last) and reading.volume <= last }
-  claim every past in @filter.history {
+  claim every reading in @filter.raw { @last_read_at is some(last) and reading.volume <= last }
+  claim every past in @filter.floors.filtered {
     @finder is some(finder) and past.volume <= finder.latest.volume
   }
   claim if @is_stopped { not @is_in_peak() }
   claim if not @is_stopped and @finder is some(finder) {
     @last_read_at is some(last)
       and finder.latest.volume <= last
-      and every i in @filter.width..@filter.window.size {
-        finder.latest.volume < @filter.window[i].volume
+      and every i in @filter.width..@filter.raw.size {
+        finder.latest.volume < @filter.raw[i].volume
       }
   }
   claim every pub method { are_kept((old self).peaks(), @peaks()) }
@@ -60,7 +60,7 @@ pub spec fn Detector.is_zeroed(self) -> Bool { @finder is some(finder) and finde
 pub spec fn Detector.rests_at(self, signal: Signal) -> Bool {
   @finder is some(finder)
     and finder.rests_at(signal)
-    and every i in @filter.width..@filter.window.size { @filter.window[i].signal == signal }
+    and every i in @filter.width..@filter.raw.size { @filter.raw[i].signal == signal }
 }
 
 // Only the first reading at each volume counts. While the pump stands still the detector sees the
@@ -70,11 +70,11 @@ pub fn Detector.push(edit self, reading: Reading) {
   if @last_read_at is some(last) and reading.volume <= last { return }
   @last_read_at = reading.volume
 
-  (cleaned, floor) = @filter.push(reading) else return
+  (filtered, floor) = @filter.push(reading) else return
   if edit @finder is some(finder) {
-    finder.push(cleaned, floor)
+    finder.push(filtered, floor)
   } else {
-    @finder = PeakFinder.new(@detection, cleaned)
+    @finder = PeakFinder.new(@detection, filtered)
   }
 }
 

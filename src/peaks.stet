@@ -3,9 +3,9 @@
 
 import ./baseline { Baseline }
 import ./detection { Detection }
+import ./floors { Floor }
 import ./level { LevelStretch, max_noise }
 import ./solvent { Sample, Solvent }
-import ./spikes { Floor }
 import ./units { Reading, Signal, Span, Volume }
 
 // The liquid that passed the detector from `start` up to `end`, which is none until it has ended.
@@ -127,7 +127,7 @@ pub spec fn PeakFinder.rests_at(self, signal: Signal) -> Bool {
     and @level_stretch.rests_at(signal)
 }
 
-// Takes a cleaned reading, and the floor that ends at it.
+// Takes a filtered reading, and the floor that ends at it.
 pub fn PeakFinder.push(edit self, reading: Reading, floor: Floor) {
   proved require reading.volume > @latest.volume and floor.from <= reading.volume
   claim @latest == reading
@@ -247,18 +247,20 @@ fn PeakFinder.valley_before(self, reading: Reading) -> Volume? {
   if has_risen and stands_out { (valley.from + valley.to) / 2 } else { none }
 }
 
+// Keeps the open peak's top and valley up to date.
 fn PeakFinder.follow_peak(edit self, reading: Reading, floor: Floor) {
   proved require @is_in_peak()
     and @peaks[@peaks.size - 1].top.volume < reading.volume == @latest.volume
   proved require floor.from <= reading.volume
 
+  // The top only moves until there's a valley. After one, a higher reading is the foot of a
+  // compound that has yet to stand out.
   last = @peaks.size - 1
   top = @peaks[last].top
-  if @valley is some(valley) and floor.signal >= valley.signal {
-    if floor.signal == valley.signal { @valley = Valley { ..valley, to: reading.volume } }
-  } else if @valley is none and reading.signal > top.signal {
-    // After a valley, this would be the foot of a compound that has yet to stand out.
+  if @valley is none and reading.signal > top.signal {
     @peaks[last].top = reading
+  } else if @valley is some(valley) and floor.signal >= valley.signal {
+    if floor.signal == valley.signal { @valley = Valley { ..valley, to: reading.volume } }
   } else if floor.from > top.volume and Int(top.signal) - floor.signal >= @detection.valley_depth {
     @valley = Valley { signal: floor.signal, from: floor.from, to: reading.volume }
   }

@@ -1,105 +1,95 @@
 // Removes the short spikes that air bubbles cause, with a moving median. Unlike a mean, it leaves a
-// peak's flanks exactly where they are.
+// peak's flanks exactly where they are. The median alone can't tell bubbles from a valley, so each
+// filtered reading comes out with a floor, which floors.stet finds.
 
-import ./units { Reading, Signal, Volume }
+import ./floors { Floor, FloorFinder, long_floor_size }
+import ./units { Reading, Signal }
 
-// The most readings in a row that a spike may last. Each reading sorts twice that many.
+// How many readings spikes may spoil, of any `2 * width + 1` in a row. Each reading sorts that
+// whole window.
 pub type SpikeWidth = Int where 0 <= it <= 1000
-
-// The signal has been no higher than this since the volume `from`, which is too long to be bubbles.
-pub data Floor { signal: Signal, from: Volume }
 
 pub type SpikeFilter {
   pub readonly width: SpikeWidth,
-  pub readonly window: List<Reading> = [],
-  // The latest cleaned readings.
-  pub readonly history: List<Reading> = [],
+  // The latest readings as they were reported. With the next one, they make a whole window.
+  pub readonly raw: List<Reading> = [],
+  pub readonly floors: FloorFinder = FloorFinder.new(),
 }
-  claim @window.size <= 2 * @width and @history.size <= 4 * @width
+  claim @raw.size <= 2 * @width and @floors.filtered.size <= long_floor_size(@width)
 
 pub fn SpikeFilter.new(width: SpikeWidth) -> SpikeFilter { SpikeFilter { width } }
 
-// Takes a reading, and returns the cleaned one from `width` readings ago, and the lowest floor that
-// ends there. It keeps its own volume, so the filter's lag doesn't move any switch. The result is
-// none until there are enough readings.
+// Takes a reading, and returns the filtered one from `width` readings ago, and the lowest floor
+// that ends there. It keeps its own volume, so the filter's lag doesn't move any switch. The result
+// is none until there are enough readings.
 pub fn SpikeFilter.push(edit self, reading: Reading) -> (Reading, Floor)? {
-  spec recent = old @window + [reading]
+  spec recent = old @raw + [reading]
   claim @width == old @width
   claim (result is none) == (recent.size <= 2 * @width)
-  claim @window == if result is none { recent } else { recent[1..] }
+  claim @raw == if result is none { recent } else { recent[1..] }
 
   // It has the middle reading's volume, and no more than `width` readings on either side of its
   // signal.
-  claim if result is some((cleaned, _)) {
-    cleaned.volume == recent[@width].volume
-      and recent.count(other => other.signal < cleaned.signal) <= @width
-      and recent.count(other => other.signal > cleaned.signal) <= @width
+  claim if result is some((filtered, _)) {
+    filtered.volume == recent[@width].volume
+      and recent.count(other => other.signal < filtered.signal) <= @width
+      and recent.count(other => other.signal > filtered.signal) <= @width
   }
 
   // So a signal that has lasted since the middle reading comes out as it is, whatever came before.
-  claim if result is some((cleaned, _))
+  claim if result is some((filtered, _))
       and every other in recent[@width..] { other.signal == reading.signal } {
-    cleaned.signal == reading.signal
+    filtered.signal == reading.signal
   }
 
-  claim if result is some((cleaned, _)) {
-    @history == (old @history + [cleaned])[max(0, (old @history).size + 1 - 4 * @width)..]
+  // The latest filtered readings are kept, as many as make a long floor.
+  spec long_size = 4 * (old @width)
+  spec earlier = old @floors.filtered
+  claim if result is some((filtered, _)) {
+    @floors.filtered == (earlier + [filtered])[max(0, earlier.size + 1 - long_size)..]
   } else {
-    @history == old @history
+    @floors.filtered == earlier
   }
 
-  // The floor is the highest of the last `width + 1` readings up to the middle one, unless the
-  // highest of the last `4 * width` cleaned ones is lower.
+  // The floor is the highest of the last `width + 1` raw readings up to the middle one, unless the
+  // highest of a long floor's filtered ones is lower.
   claim if result is some((_, floor)) {
-    raw = recent[..@width + 1]
-    is_lower = any other in raw {
-      every past in @history { past.signal < other.signal }
+    (short, long) = (recent[..@width + 1], @floors.filtered)
+    is_lower = any other in short {
+      every past in long { past.signal < other.signal }
     }
 
-    floor.is_of(if @history.size == 4 * @width > 0 and is_lower { @history } else { raw })
+    floor.is_of(if long.size == long_size > 0 and is_lower { long } else { short })
   }
 
-  @window.push(reading)
-  if @window.size <= 2 * @width { return none }
+  @raw.push(reading)
+  if @raw.size <= 2 * @width { return none }
 
-  signals = @window.map(neighbor => neighbor.signal).sorted()
-  cleaned = Reading { volume: @window[@width].volume, signal: signals[@width] }
-  proof median_splits(@window, signals, @width)
-  prove if every other in @window[@width..] { other.signal == reading.signal } {
-    cleaned.signal == reading.signal
-  } by {
-    prove @window[@width..].count(other => other.signal < cleaned.signal) <= @width
-    prove @window[@width..].count(other => other.signal > cleaned.signal) <= @width
-  }
-
-  // Bubbles move the median along a flank, to a neighbor's signal, so two of them can make a valley
-  // in the cleaned readings. They can't spoil `width + 1` readings in a row. A real valley may have
-  // bubbles of its own, though, so `4 * width` cleaned ones will do too. The readings for the
-  // middle one of those lie wholly between the two compounds.
-  var floor = floor_of(@window[..@width + 1])
-  @history.push(cleaned)
-  if @history.size > 4 * @width { _ = @history.remove(0) }
-  if @history.size == 4 * @width > 0 {
-    long_floor = floor_of(@history)
-    if long_floor.signal < floor.signal { floor = long_floor }
-  }
-
-  _ = @window.remove(0)
-  (cleaned, floor)
+  filtered = median_of(@raw, @width)
+  floor = @floors.push(filtered, @raw, @width)
+  _ = @raw.remove(0)
+  (filtered, floor)
 }
 
-spec fn Floor.is_of(self, readings: [Reading]) -> Bool {
-  readings.first()?.volume == @from
-    and (every reading in readings { reading.signal <= @signal })
-    and any reading in readings { reading.signal == @signal }
-}
+// Returns the median of a window's signals, at its middle reading's volume.
+fn median_of(window: [Reading], width: SpikeWidth) -> Reading {
+  proved require window.size == 2 * width + 1
+  claim result.volume == window[width].volume
+  claim window.count(other => other.signal < result.signal) <= width
+  claim window.count(other => other.signal > result.signal) <= width
 
-fn floor_of(readings: [Reading]) -> Floor {
-  proved require readings.size > 0
-  claim result.is_of(readings)
+  spec last = window[2 * width].signal
+  claim if every other in window[width..] { other.signal == last } { result.signal == last }
 
-  highest = readings.max_by(reading => reading.signal) else never
-  Floor { signal: highest.signal, from: readings[0].volume }
+  signals = window.map(neighbor => neighbor.signal).sorted()
+  median = signals[width]
+  proof median_splits(window, signals, width)
+  prove if every other in window[width..] { other.signal == last } { median == last } by {
+    prove window[width..].count(other => other.signal < median) <= width
+    prove window[width..].count(other => other.signal > median) <= width
+  }
+
+  Reading { volume: window[width].volume, signal: median }
 }
 
 // Only the signals before `middle` can be lower than the one there, and only those after it higher.

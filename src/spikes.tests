@@ -1,13 +1,13 @@
 // Filters signals that are 10 µL apart.
 fn filtered(width: SpikeWidth, signals: [Signal]) -> List<(Int, Signal)> {
-  var filter = SpikeFilter.new(width), cleaned = List<(Int, Signal)>()
+  var filter = SpikeFilter.new(width), readings = List<(Int, Signal)>()
   for index, signal in signals {
     if filter.push(Reading { volume: 10 * index, signal }) is some((reading, _)) {
-      cleaned.push((reading.volume, reading.signal))
+      readings.push((reading.volume, reading.signal))
     }
   }
 
-  cleaned
+  readings
 }
 
 test "a spike of either sign is removed" {
@@ -25,7 +25,7 @@ test "a width of 0 passes every reading on at once" {
 
 test "a flank is neither changed nor moved" (signals: List<Signal>) {
   flank = signals.sorted()
-  cleaned = filtered(2, flank)
-  expect cleaned.size == max(flank.size - 4, 0)
-  for index, reading in cleaned { expect reading == (10 * (index + 2), flank[index + 2]) }
+  readings = filtered(2, flank)
+  expect readings.size == max(flank.size - 4, 0)
+  for index, reading in readings { expect reading == (10 * (index + 2), flank[index + 2]) }
 }
