@@ -90,6 +90,7 @@ pub type Director {
   collector: Collector,
   choices: Choices,
   gradient_volume: Volume = 0,
+  // This is set by `finish`, and is all that says whether the run has been ended.
   ending: Ending? = none,
 }
   claim @detector.detection == @settings.detection
@@ -97,7 +98,7 @@ pub type Director {
   claim if @detector.last_read_at is some(last) { last <= @collector.pumped }
   claim if @collector.rack is some(rack) { rack.capacity > @settings.plumbing.overrun_volume }
   claim @choices.latest().from <= @collector.pumped
-  claim (@ending is not none) == @detector.is_stopped
+  claim if @ending is none { @detector.can_go_on() }
   claim if @ending is some(ending) {
     ending.at <= @collector.pumped and every peak in @detector.peaks() { peak.is_before(ending.at) }
   }
@@ -127,7 +128,7 @@ export fn Director.new(settings: Settings, gradient: [GradientPoint]) -> Directo
   }
 
   claim if succeeds {
-    result.detector.last_read_at is none and not result.detector.is_stopped
+    result.detector.last_read_at is none and result.ending is none
   }
 
   claim if succeeds {
@@ -226,9 +227,9 @@ export fn Director.report_reading(edit self, signal: Signal) {
 
   // The reading is noted at the pumped volume, and doesn't end the run. Once the run has been
   // ended, or there's a reading at this volume, it changes nothing.
-  spec counts = not old @detector.is_stopped and old @detector.last_read_at != old @collector.pumped
+  spec counts = old @ending is none and old @detector.last_read_at != old @collector.pumped
   claim if counts {
-    @detector.last_read_at == @collector.pumped and not @detector.is_stopped
+    @detector.last_read_at == @collector.pumped and @ending is none
   } else {
     identical(self, old self)
   }
@@ -271,6 +272,7 @@ export fn Director.report_reading(edit self, signal: Signal) {
       and not @order().is_blend_held
   }
 
+  if @ending is not none { return }
   @detector.push(Reading { volume: @collector.pumped, signal })
 }
 
@@ -279,10 +281,9 @@ export fn Director.report_reading(edit self, signal: Signal) {
 // and peaks are then found as if the run had begun with it. If it was really a compound's, the rest
 // of that compound is taken for a gap, and goes to waste unless all is being collected.
 export fn Director.zero(edit self) fails Refusal {
-  claim (fails :after_finish) == old @detector.is_stopped
-  claim (fails :no_filtered_reading)
-    == (not old @detector.is_stopped and (old self).baseline() is none)
-  claim succeeds == (not old @detector.is_stopped and (old self).baseline() is not none)
+  claim (fails :after_finish) == (old @ending is not none)
+  claim (fails :no_filtered_reading) == (old @ending is none and (old self).baseline() is none)
+  claim succeeds == (old @ending is none and (old self).baseline() is not none)
   claim if fails { identical(self, old self) }
   claim identical(self, Director { ..old self, detector: @detector })
   claim @keeps_blend_steady(old self)
@@ -321,7 +322,7 @@ export fn Director.zero(edit self) fails Refusal {
     if every reading in held { reading.signal == signal } { @detector.rests_at(signal) }
   }
 
-  if @detector.is_stopped { fail :after_finish }
+  if @ending is not none { fail :after_finish }
   if not @detector.zero() { fail :no_filtered_reading }
 }
 
@@ -331,7 +332,7 @@ export fn Director.zero(edit self) fails Refusal {
 // any choice that was made at the same volume, and one that repeats the choice in force changes
 // nothing.
 export fn Director.choose(edit self, mode: Int, peak_size: Int, gap_size: Int) fails Refusal {
-  spec is_open = not old @detector.is_stopped
+  spec is_open = old @ending is none
   spec is_mode = 0 <= mode < Mode.all.size
   spec are_sizes = 1 <= peak_size <= max_volume and 1 <= gap_size <= max_volume
   claim succeeds == (is_open and is_mode and are_sizes)
@@ -378,7 +379,7 @@ export fn Director.choose(edit self, mode: Int, peak_size: Int, gap_size: Int) f
   }
 
   // The mode is a plain number, since a bad value of the type Mode would abort the C program.
-  if @detector.is_stopped { fail :after_finish }
+  if @ending is not none { fail :after_finish }
   @choices.add(Choice {
     from: @collector.pumped,
     mode: Mode.all.get(mode) else fail :unknown_mode,
@@ -392,7 +393,7 @@ export fn Director.choose(edit self, mode: Int, peak_size: Int, gap_size: Int) f
 // a peak it's refused if it would change the blend.
 export fn Director.advance(edit self, gradient_volume: Int) fails Refusal {
   spec before = (old self).order()
-  spec is_open = not old @detector.is_stopped
+  spec is_open = old @ending is none
   spec is_in_range = before.gradient_volume <= gradient_volume <= max_volume
   spec breaks_hold = (old @detector).is_in_peak()
     and Volume.of(gradient_volume) is some(volume)
@@ -414,7 +415,7 @@ export fn Director.advance(edit self, gradient_volume: Int) fails Refusal {
       and @gradient.passes_through(gradient_volume, @order().blend)
   }
 
-  if @detector.is_stopped { fail :after_finish }
+  if @ending is not none { fail :after_finish }
   if gradient_volume < @gradient_volume { fail :volume_went_back }
   to = Volume.of(gradient_volume) else fail :volume_too_large
   if @is_blend_held() and @gradient.blend_at(to) != @gradient.blend_at(@gradient_volume) {
@@ -480,7 +481,7 @@ export fn Director.finish(edit self) {
   claim @gradient_volume >= old @gradient_volume
 
   // Only the first call counts.
-  claim if old @detector.is_stopped {
+  claim if old @ending is not none {
     identical(self, old self)
   } else {
     @ending?.at == @collector.pumped
@@ -488,14 +489,14 @@ export fn Director.finish(edit self) {
 
   // An open peak is cut off at the pumped volume, so all of it that's in the tubing is still a
   // peak.
-  claim @detector.is_stopped
+  claim @ending is not none
   claim @detector.peaks() == (old @detector).peaks().map(peak => {
     if peak.end is none { Peak { ..peak, end: @collector.pumped } } else { peak }
   })
 
-  if @detector.is_stopped { return }
+  if @ending is not none { return }
   at = @collector.pumped
-  @detector.stop(at)
+  @detector.cut_off(at)
 
   last = last_collected_before(at, @choices, @detector.peaks())
   flushed_at = if last is some(end) { end + @settings.plumbing.tubing_volume } else { 0 }
@@ -508,7 +509,7 @@ export fn Director.order(self) -> Order {
   spec peaks = @detector.peaks()
 
   claim (result.pump is :run) == (result.until > pumped)
-  claim result.is_blend_held == (@detector.is_in_peak() or @detector.is_stopped)
+  claim result.is_blend_held == (@detector.is_in_peak() or @ending is not none)
 
   // The blend is the gradient's, as far as that has got.
   claim result.gradient_volume == @gradient_volume
@@ -590,7 +591,7 @@ export fn Director.order(self) -> Order {
   // **No blind pumping.** The pump is never told to run before the first reading, or further than
   // `max_unread_volume` past the last. After `finish`, it only runs to flush out what's to be
   // collected.
-  claim if result.pump is :run and not @detector.is_stopped {
+  claim if result.pump is :run and @ending is none {
     @detector.last_read_at is some(last) and result.until <= last + @settings.max_unread_volume
   }
 
@@ -603,7 +604,7 @@ export fn Director.order(self) -> Order {
 
   // After `finish` a reading changes nothing, so a pause for one would never end.
   claim if result.pump is :pause_for_reading {
-    not @detector.is_stopped
+    @ending is none
       and not (@detector.last_read_at is some(last) and pumped - last < @settings.max_unread_volume)
   }
 
@@ -756,8 +757,8 @@ pub spec fn Director.is_twin_of(self, other: Director) -> Bool {
 }
 
 // The hold follows the detector and not the outlet, since the blend can't affect liquid that has
-// already left the column. Once the detector is stopped, a peak could be passing unseen.
-fn Director.is_blend_held(self) -> Bool { @detector.is_in_peak() or @detector.is_stopped }
+// already left the column. Once the run has been ended, a peak could be passing unseen.
+fn Director.is_blend_held(self) -> Bool { @detector.is_in_peak() or @ending is not none }
 
 fn Director.route(self) -> Route {
   // Whatever the last choice was, nothing is collected once the tubing has been flushed.
@@ -787,5 +788,5 @@ fn Director.is_too_far(self, pumped: Volume, next: Route) -> Bool {
 fn Director.pump_for(self, next: Route) -> Pump {
   if next.needs_tubes { return :pause_for_tubes }
   if @collector.pumped < @pump_limit() { return :run }
-  if @detector.is_stopped { :finished } else { :pause_for_reading }
+  if @ending is not none { :finished } else { :pause_for_reading }
 }

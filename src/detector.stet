@@ -11,7 +11,6 @@ pub type Detector {
   // This starts with the first reading that the filter lets out.
   finder: PeakFinder? = none,
   pub readonly last_read_at: Volume? = none,
-  pub readonly is_stopped: Bool = false,
 }
   claim if @finder is some(finder) { finder.detection == @detection }
   claim if @finder is not none { @filter.raw.size == 2 * @filter.width }
@@ -23,8 +22,7 @@ pub type Detector {
   claim every past in @filter.floors.filtered {
     @finder is some(finder) and past.volume <= finder.latest.volume
   }
-  claim if @is_stopped { not @is_in_peak() }
-  claim if not @is_stopped and @finder is some(finder) {
+  claim if @finder is some(finder) {
     @last_read_at is some(last)
       and finder.latest.volume <= last
       and every i in @filter.width..@filter.raw.size {
@@ -51,8 +49,13 @@ pub fn Detector.is_in_peak(self) -> Bool {
 
 pub fn Detector.baseline(self) -> Signal? { @finder?.baseline.signal() }
 
-// Returns the latest reading to have come out of the filter, until the detector is stopped.
+// Returns the latest reading to have come out of the filter.
 pub spec fn Detector.latest_filtered(self) -> Reading? { @finder?.latest }
+
+// No peak has been cut off past that reading, so more can be taken.
+pub spec fn Detector.can_go_on(self) -> Bool {
+  if @finder is some(finder) { finder.can_go_on() }
+}
 
 pub spec fn Detector.is_zeroed(self) -> Bool { @finder is some(finder) and finder.is_zeroed() }
 
@@ -66,7 +69,8 @@ pub spec fn Detector.rests_at(self, signal: Signal) -> Bool {
 // Only the first reading at each volume counts. While the pump stands still the detector sees the
 // same liquid again and again, and a bubble that's stuck there would outlast the filter.
 pub fn Detector.push(edit self, reading: Reading) {
-  if @is_stopped { return }
+  proved require @can_go_on()
+
   if @last_read_at is some(last) and reading.volume <= last { return }
   @last_read_at = reading.volume
 
@@ -81,18 +85,16 @@ pub fn Detector.push(edit self, reading: Reading) {
 // Takes the filter's latest reading for solvent alone, or returns false if there hasn't been one.
 // The readings that the filter still holds are kept.
 pub fn Detector.zero(edit self) -> Bool {
-  proved require not @is_stopped
+  proved require @can_go_on()
 
   edit finder = @finder else return false
   finder.zero()
   true
 }
 
-// Ends any open peak at the volume `at`, and ignores all later readings.
-pub fn Detector.stop(edit self, at: Volume) {
+// Ends any open peak at the volume `at`. No reading or zero may follow.
+pub fn Detector.cut_off(edit self, at: Volume) {
   proved require if @last_read_at is some(last) { last <= at }
 
-  if @is_stopped { return }
-  @is_stopped = true
   if edit @finder is some(finder) { finder.cut_off(at) }
 }

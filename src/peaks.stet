@@ -74,7 +74,6 @@ pub type PeakFinder {
   pub readonly detection: Detection,
   pub readonly baseline: Baseline,
   solvent: Solvent,
-  // The latest reading. `cut_off` stretches it to where the run ended.
   pub readonly latest: Reading,
   level_stretch: LevelStretch,
   pub readonly peaks: List<Peak> = [],
@@ -87,7 +86,7 @@ pub type PeakFinder {
     and @solvent.last_settled.volume <= @latest.volume
   claim every peak in @peaks { peak.start < peak.top.volume <= @latest.volume }
   claim every peak in @peaks {
-    if peak.end is some(end) { peak.top.volume <= end <= @latest.volume }
+    if peak.end is some(end) { peak.top.volume <= end }
   }
   claim every peak in @peaks {
     if peak.was_ended_by_zero { peak.end is not none }
@@ -108,6 +107,13 @@ pub fn PeakFinder.new(detection: Detection, first: Reading) -> PeakFinder {
 }
 
 pub fn PeakFinder.is_in_peak(self) -> Bool { @peaks.last() is some(peak) and peak.end is none }
+
+// No peak ends past the latest reading, so another can follow. Only `cut_off` makes this false.
+pub spec fn PeakFinder.can_go_on(self) -> Bool {
+  every peak in @peaks {
+    if peak.end is some(end) { end <= @latest.volume }
+  }
+}
 
 // Apart from the peaks that have ended, it's just as if the latest reading had been the first.
 pub spec fn PeakFinder.is_zeroed(self) -> Bool {
@@ -130,7 +136,8 @@ pub spec fn PeakFinder.rests_at(self, signal: Signal) -> Bool {
 // Takes a filtered reading, and the floor that ends at it.
 pub fn PeakFinder.push(edit self, reading: Reading, floor: Floor) {
   proved require reading.volume > @latest.volume and floor.from <= reading.volume
-  claim @latest == reading
+  proved require @can_go_on()
+  claim @latest == reading and @can_go_on()
   claim have_same_zeros(old @peaks, @peaks)
   claim if (old self).rests_at(reading.signal) {
     @rests_at(reading.signal) and @peaks == old @peaks
@@ -220,11 +227,10 @@ pub fn PeakFinder.push(edit self, reading: Reading, floor: Floor) {
   }
 }
 
-// Ends any open peak at the volume `at`, whatever the signal is.
+// Ends any open peak at the volume `at`, whatever the signal is. No reading may follow.
 pub fn PeakFinder.cut_off(edit self, at: Volume) {
   proved require at >= @latest.volume
 
-  @latest.volume = at
   if @is_in_peak() { @end_peak(at) }
 }
 
@@ -267,7 +273,7 @@ fn PeakFinder.follow_peak(edit self, reading: Reading, floor: Floor) {
 }
 
 fn PeakFinder.end_peak(edit self, at: Volume) {
-  proved require @is_in_peak() and at <= @latest.volume
+  proved require @is_in_peak()
 
   @valley = none
   edit peak = @peaks[@peaks.size - 1]
