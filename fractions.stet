@@ -72,14 +72,21 @@ pub type Refusal =
   // An advance would have changed the blend during a peak. Send it again once the hold is over.
   | peak_holds_blend
 
-// The run was ended at the pumped volume `at`. The last liquid to be collected has left the outlet
-// by `flushed_at`, which is 0 if there was never any.
-data Ending { at: Volume, flushed_at: Int }
+// The run was ended at the pumped volume `at`. The last liquid to be collected had passed the
+// detector by `collected_until`, which is none if there was never any.
+data Ending { at: Volume, collected_until: Volume? }
 
-spec fn Ending.is_exact(self, choices: Choices, peaks: [Peak], delay: Int) -> Bool {
-  end = @flushed_at - delay
-  (@flushed_at == 0 or (end <= @at and is_collected(end - 1, choices, peaks)))
-    and every at in end..@at { not is_collected(at, choices, peaks) }
+spec fn Ending.is_exact(self, choices: Choices, peaks: [Peak]) -> Bool {
+  (if @collected_until is some(end) { end <= @at and is_collected(end - 1, choices, peaks) })
+    and every at in (@collected_until else 0)..@at { not is_collected(at, choices, peaks) }
+}
+
+// What the outlet and the pump have to do next.
+data Plan {
+  route: Route,
+  pump: Pump,
+  // The furthest that the pump is believed to get, apart from its overrun.
+  believed_until: Int,
 }
 
 // One run of a column, starting at a pumped volume of 0, with no rack.
@@ -102,9 +109,7 @@ pub type Director {
   claim if @ending is some(ending) {
     ending.at <= @collector.pumped and every peak in @detector.peaks() { peak.is_before(ending.at) }
   }
-  claim if @ending is some(ending) {
-    ending.is_exact(@choices, @detector.peaks(), @settings.plumbing.tubing_volume)
-  }
+  claim if @ending is some(ending) { ending.is_exact(@choices, @detector.peaks()) }
 
 // Each report claims what it leaves alone, and the rules that all reports keep. A `claim every
 // method` would be shorter, but the C header lists one as not proved even when it is. So it's
@@ -207,15 +212,15 @@ export fn Director.report_volume(edit self, pumped: Int) fails Refusal {
 
   if pumped < @collector.pumped { fail :volume_went_back }
   to = Volume.of(pumped) else fail :volume_too_large
-  next = @route()
-  if @is_too_far(to, next) { fail :volume_too_large }
+  plan = @plan()
+  if to - @settings.plumbing.overrun_volume > plan.believed_until { fail :volume_too_large }
   if to == @collector.pumped { return }
 
   if not @is_blend_held() {
     @gradient_volume = min(@gradient_volume + to - @collector.pumped, max_volume)
   }
 
-  if next.tube is some(tube) { @collector.pour(tube, to) } else { @collector.discard(to) }
+  if plan.route.tube is some(tube) { @collector.pour(tube, to) } else { @collector.discard(to) }
 }
 
 // Reports the detector's signal at the last reported volume. Only the first one there counts.
@@ -497,10 +502,7 @@ export fn Director.finish(edit self) {
   if @ending is not none { return }
   at = @collector.pumped
   @detector.cut_off(at)
-
-  last = last_collected_before(at, @choices, @detector.peaks())
-  flushed_at = if last is some(end) { end + @settings.plumbing.tubing_volume } else { 0 }
-  @ending = Ending { at, flushed_at }
+  @ending = Ending { at, collected_until: last_collected_before(at, @choices, @detector.peaks()) }
 }
 
 // Returns what the hardware has to do now. Any report can change it.
@@ -612,11 +614,11 @@ export fn Director.order(self) -> Order {
   claim (result.pump is :finished)
     == (@ending is some(ending) and every at in pumped..ending.at + delay { not @is_wanted(at) })
 
-  next = @route()
+  plan = @plan()
   Order {
-    outlet: if next.tube is some(tube) { :tube(tube.place) } else { :waste },
-    pump: @pump_for(next),
-    until: next.until,
+    outlet: if plan.route.tube is some(tube) { :tube(tube.place) } else { :waste },
+    pump: plan.pump,
+    until: plan.route.until,
     blend: @gradient.blend_at(@gradient_volume),
     is_blend_held: @is_blend_held(),
     gradient_volume: @gradient_volume,
@@ -726,6 +728,17 @@ spec fn Director.is_like_next(self, at: Int) -> Bool {
   are_alike(at - delay, @collector.pumped - delay, @choices, @detector.peaks())
 }
 
+// Returns the pumped volume at which another reading is due, or at which the run is finished.
+spec fn Director.pump_limit(self) -> Int {
+  if @ending is some(ending) {
+    end = ending.collected_until else return 0
+    return end + @settings.plumbing.tubing_volume
+  }
+
+  last_read_at = @detector.last_read_at else return 0
+  last_read_at + @settings.max_unread_volume
+}
+
 // Returns the tube that got the latest microliter, if its rack is still there.
 spec fn Director.tube_in_use(self) -> Tube? {
   if @collector.tubes.last() is some(tube)
@@ -760,33 +773,39 @@ pub spec fn Director.is_twin_of(self, other: Director) -> Bool {
 // already left the column. Once the run has been ended, a peak could be passing unseen.
 fn Director.is_blend_held(self) -> Bool { @detector.is_in_peak() or @ending is not none }
 
-fn Director.route(self) -> Route {
-  // Whatever the last choice was, nothing is collected once the tubing has been flushed.
-  if @ending is some(ending) and @collector.pumped >= ending.flushed_at {
-    return Route { tube: none, until: ending.flushed_at }
+fn Director.plan(self) -> Plan {
+  if @ending is some(ending) { @plan_after_finish(ending) } else { @plan_before_finish() }
+}
+
+// The pump runs until another reading is due. The first is due at once.
+fn Director.plan_before_finish(self) -> Plan {
+  due_at = if @detector.last_read_at is some(last) { last + @settings.max_unread_volume } else { 0 }
+  next = @route_until(due_at)
+  pump = if @collector.pumped < due_at { Pump.run } else { :pause_for_reading }
+  Plan {
+    route: next,
+    pump: if next.needs_tubes { :pause_for_tubes } else { pump },
+    believed_until: next.until + max_runaway,
+  }
+}
+
+// The pump needs no more readings, and only runs to flush out what's to be collected.
+fn Director.plan_after_finish(self, ending: Ending) -> Plan {
+  flushed_at = ending.collected_until.map(end => end + @settings.plumbing.tubing_volume)
+  (next, pump) = if flushed_at is some(end) and @collector.pumped < end {
+    flush = @route_until(end)
+    (flush, if flush.needs_tubes { Pump.pause_for_tubes } else { :run })
+  } else {
+    // Whatever the last choice was, nothing more is collected. The order stays where collecting
+    // ended, or at the start of the run.
+    (Route { tube: none, until: flushed_at else 0 }, Pump.finished)
   }
 
-  route(@collector, @choices, @detector.peaks(), @settings.plumbing, @pump_limit())
+  // The order can have run out liters before `finish`, but what the pump coasts then still has to
+  // be booked.
+  Plan { route: next, pump, believed_until: max(next.until + max_runaway, ending.at) }
 }
 
-// Returns the pumped volume at which another reading is due, or at which the run is finished.
-fn Director.pump_limit(self) -> Int {
-  if @ending is some(ending) { return ending.flushed_at }
-
-  last_read_at = @detector.last_read_at else return 0
-  last_read_at + @settings.max_unread_volume
-}
-
-// Returns whether a pumped volume is too far past the route to be believed. A run's last route can
-// have run out liters before `finish`, and what the pump coasts then still has to be booked.
-fn Director.is_too_far(self, pumped: Volume, next: Route) -> Bool {
-  stopped_at = pumped - @settings.plumbing.overrun_volume
-  if @ending is some(ending) and stopped_at <= ending.at { return false }
-  stopped_at - max_runaway > next.until
-}
-
-fn Director.pump_for(self, next: Route) -> Pump {
-  if next.needs_tubes { return :pause_for_tubes }
-  if @collector.pumped < @pump_limit() { return :run }
-  if @ending is not none { :finished } else { :pause_for_reading }
+fn Director.route_until(self, limit: Int) -> Route {
+  route(@collector, @choices, @detector.peaks(), @settings.plumbing, limit)
 }
