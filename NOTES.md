@@ -75,15 +75,4 @@ that solvent goes to waste, that's under `collect_peaks`.
 - During a pause for tubes, the last tube also catches what the pump coasts of the next gap or
   choice, even past its size. That goes to waste once the tube is brimming or its rack is gone.
 - If the pump runs on after the run is finished, the map counts that liquid under the last choice.
-- A run starts at a pumped volume of 0 with no rack. With no rack, the pump keeps running until
-  liquid that's to be collected reaches the outlet.
-- The first readings are taken to be solvent, and set the baseline.
-- Only the first reading at each pumped volume counts.
-- A shoulder isn't a peak of its own.
-- If the baseline steps up, the step is collected as a peak until drift could explain it or there's a
-  zero, so that a saturated detector's flat top isn't thrown away. A step down is followed as soon as
-  it's level.
-- The blend is held after `finish` too. After a hold, the gradient doesn't catch up.
-- A rack whose id has been seen goes on after its last used tube, so a rack that's been refilled
-  with clean tubes needs a new id.
-- The last `spike_width` readings before `finish` can't start a peak.
+- A step down is followed as soon as it's level.

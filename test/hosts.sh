@@ -13,6 +13,9 @@ compile hosts/c/demo
 dist/demo > dist/demo.txt
 diff hosts/c/demo.txt dist/demo.txt
 
+# README.md shows the same output.
+sed -n '/^```text$/,/^```$/p' README.md | grep -v '^```' | diff - dist/demo.txt
+
 # Builds a copy of the demo with this edit.
 compile_edited_demo() {
   sed "$1" hosts/c/demo.c > dist/edited.c
